@@ -1,0 +1,58 @@
+// Draws a packet spread out on the table, with its top card at the left. A face-down card shows its
+// name too, as if its back were glass.
+import extra/term_ui as ui
+import extra/tui { Frame, Style }
+import ./cards { Card }
+import ./packet { Packet }
+
+const back_style = Style { color: :numbered(231), background: :numbered(25) }
+const red_face_style = Style { color: :numbered(160), background: :numbered(231), bold: true }
+const black_face_style = Style { color: :numbered(16), background: :numbered(231), bold: true }
+
+// Each card has its place's number above it, and a row for a mark below it.
+table Scale | columns: Int | rows: Int {
+  large     | 6            | 6
+  small     | 4            | 4
+}
+
+pub fn show(packet: Packet) {
+  ui.with_size(height: :fit, (columns, _) => {
+    size = packet.cards.size
+    scale: Scale = if size * Scale.large.columns <= columns + 1 { :large } else { :small }
+    per_band = max((columns + 1) / scale.columns, 1)
+    ui.canvas(height: :fixed(size.ceil_div(per_band) * scale.rows), (edit frame) => {
+      for place in 0..size {
+        corner = (place % per_band * scale.columns, place / per_band * scale.rows)
+        draw_place(edit frame, corner, scale, packet, place)
+      }
+    })
+  })
+}
+
+fn draw_place(edit frame: Frame, corner: (Int, Int), scale: Scale, packet: Packet, place: Size) {
+  (left, top) = corner
+  middle = left + (scale.columns - 1) / 2
+  number = "{place + 1}"
+  frame.put(middle + 1 - number.size, top, number, Style {})
+
+  card = packet.cards[place]
+  is_face_up = packet.layout.faces_up[place]
+  for row, line in card_picture(card, is_face_up, scale) {
+    frame.put(left, top + 1 + row, line, card_style(card, is_face_up))
+  }
+}
+
+// A back has a pattern as well as a color, for terminals that have no colors.
+fn card_picture(card: Card, is_face_up: Bool, scale: Scale) -> List<Text> {
+  name = cards.name(card).pad_end(3)
+  body = if is_face_up { "   " } else { "░░░" }
+  match scale {
+    :large => ["╭───╮", "│{name}│", "│{body}│", "╰───╯"]
+    :small => [name, body]
+  }
+}
+
+fn card_style(card: Card, is_face_up: Bool) -> Style {
+  if not is_face_up { return back_style }
+  if cards.is_red(card) { red_face_style } else { black_face_style }
+}
