@@ -1,18 +1,49 @@
 // A packet of cards in the hand. Places count from 0, which is the top.
-import ./cards { Card, PacketSize, deck_size }
+import ./cards { Card, PacketSize }
+import ./move { Move }
 
 // All that a move or a finale depends on: which places hold a face-up card, and which holds the
 // chosen one. The cards' names are left out, so many packets share one layout.
-pub data Layout { faces_up: List<Bool>, chosen_at: Int? }
+pub data Layout { faces_up: Faces, chosen_at: Int? }
+
+pub type Faces = List<Bool> where 2 <= it.size <= cards.deck_size
 
 pub fn Layout.fresh(size: PacketSize) -> Layout {
   Layout { faces_up: List.filled(size, false), chosen_at: none }
 }
 
+pub fn Layout.size(self) -> PacketSize { @faces_up.size }
+
+// Returns none if the move can't be made with that choice.
+pub fn Layout.after(self, move: Move, choice: Int) -> Layout? {
+  if not move.allows(@size(), choice) { return none }
+
+  sources = move.sources(@size(), choice)
+  chosen_source: Int? = if move is :counted(:choose, _) { choice - 1 } else { @chosen_at }
+  Layout {
+    faces_up: sources.map(source => @faces_up[source] != move.turns(choice, source)),
+    chosen_at: if chosen_source is some(source) { sources.find(source) } else { none },
+  }
+}
+
 pub type Packet { pub readonly cards: List<Card>, pub readonly layout: Layout }
-  claim @cards.size == @layout.faces_up.size and @cards.size <= deck_size
+  claim @cards.size == @layout.faces_up.size
 
 // A packet in order and face down, from which no card has been chosen.
 pub fn Packet.fresh(size: PacketSize) -> Packet {
   Packet { cards: List.filled_by(size, place => Card(place)), layout: Layout.fresh(size) }
 }
+
+// Returns none if the move can't be made with that choice.
+pub fn Packet.after(self, move: Move, choice: Int) -> Packet? {
+  // No move loses or duplicates a card.
+  claim if result is some(next) { is_permutation(next.cards, @cards) }
+
+  layout = try @layout.after(move, choice)
+  sources = move.sources(@layout.size(), choice)
+  proof permutation_map(sources, range_list(0, @cards.size), source => @cards[source])
+  prove range_list(0, @cards.size).map(source => @cards[source]) == @cards
+  Packet { cards: sources.map(source => @cards[source]), layout }
+}
+
+pub fn Packet.chosen_card(self) -> Card? { @cards[try @layout.chosen_at] }
