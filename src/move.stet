@@ -3,10 +3,11 @@
 // A *choice* is the number that a move is made with, such as how many cards are cut. A move that
 // leaves nothing to the spectator has just one.
 import ./cards { PacketSize, deck_size }
+import ./deal { Deal }
 
 pub type Count = Int where 1 <= it <= deck_size
 
-pub type Move = counted(Action, Amount) | turn_packet | turn_every_second
+pub type Move = counted(Action, Amount) | deal(Deal) | down_under | turn_packet | turn_every_second
 
 // Something that's done with a number, n.
 pub type Action =
@@ -29,7 +30,8 @@ pub fn Move.choice_range(self, size: PacketSize) -> (Int, Int) {
     :counted(_, :between(limits)) => (limits.least, limits.most)
     :counted(:cut, :anything) => (1, size - 1)  // A real cut leaves cards in both halves.
     :counted(_, :anything) => (1, size)
-    :turn_packet | :turn_every_second => (1, 1)
+    :deal(dealing) => (1, dealing.choice_count())
+    :down_under | :turn_packet | :turn_every_second => (1, 1)
   }
 }
 
@@ -37,8 +39,13 @@ pub fn Move.cards_needed(self) -> Count {
   match self {
     :counted(_, :exactly(count)) => count
     :counted(_, :between(limits)) => limits.most
-    :counted(_, :anything) | :turn_packet | :turn_every_second => 1
+    :deal(dealing) => dealing.piles
+    :counted(_, :anything) | :down_under | :turn_packet | :turn_every_second => 1
   }
+}
+
+pub fn Move.needs_chosen_card(self) -> Bool {
+  self is :deal(dealing) and dealing.gather is :chosen_pile_at(_)
 }
 
 pub fn Move.allows(self, size: PacketSize, choice: Int) -> Bool {
@@ -47,7 +54,7 @@ pub fn Move.allows(self, size: PacketSize, choice: Int) -> Bool {
 }
 
 // For each place after the move, the place that its card comes from.
-pub fn Move.sources(self, size: PacketSize, choice: Int) -> List<Int> {
+pub fn Move.sources(self, size: PacketSize, choice: Int, chosen_at: Int?) -> List<Int> {
   require @allows(size, choice)
 
   claim is_permutation(result, range_list(0, size))
@@ -59,6 +66,8 @@ pub fn Move.sources(self, size: PacketSize, choice: Int) -> List<Int> {
     :counted(:turn_top, _) => places[..choice].reversed() + places[choice..]
     :counted(:count_off, _) => places[choice..] + places[..choice].reversed()
     :counted(:bury, _) => places[1..choice] + places[..1] + places[choice..]
+    :deal(dealing) => dealing.sources(size, choice, chosen_at)
+    :down_under => deal.down_under_sources(size)
     :turn_packet => places.reversed()
   }
 }
@@ -70,6 +79,6 @@ pub fn Move.turns(self, choice: Int, place: Int) -> Bool {
     :counted(:turn_one, _) => place + 1 == choice
     :turn_packet => true
     :turn_every_second => place % 2 == 1
-    :counted(:choose | :cut | :count_off | :bury, _) => false
+    :counted(:choose | :cut | :count_off | :bury, _) | :deal(_) | :down_under => false
   }
 }

@@ -17,8 +17,9 @@ pub fn Layout.size(self) -> PacketSize { @faces_up.size }
 // Returns none if the move can't be made with that choice.
 pub fn Layout.after(self, move: Move, choice: Int) -> Layout? {
   if not move.allows(@size(), choice) { return none }
+  if move.needs_chosen_card() and @chosen_at is none { return none }
 
-  sources = move.sources(@size(), choice)
+  sources = move.sources(@size(), choice, @chosen_at)
   chosen_source: Int? = if move is :counted(:choose, _) { choice - 1 } else { @chosen_at }
   Layout {
     faces_up: sources.map(source => @faces_up[source] != move.turns(choice, source)),
@@ -28,6 +29,7 @@ pub fn Layout.after(self, move: Move, choice: Int) -> Layout? {
 
 pub type Packet { pub readonly cards: List<Card>, pub readonly layout: Layout }
   claim @cards.size == @layout.faces_up.size
+  claim if @layout.chosen_at is some(place) { 0 <= place < @cards.size }
 
 // A packet in order and face down, from which no card has been chosen.
 pub fn Packet.fresh(size: PacketSize) -> Packet {
@@ -39,10 +41,24 @@ pub fn Packet.after(self, move: Move, choice: Int) -> Packet? {
   // No move loses or duplicates a card.
   claim if result is some(next) { is_permutation(next.cards, @cards) }
 
+  // The chosen card stays the same card, unless the move chooses another.
+  claim if result is some(next) and not move is :counted(:choose, _) {
+    next.chosen_card() == @chosen_card()
+  }
+
   layout = try @layout.after(move, choice)
-  sources = move.sources(@layout.size(), choice)
+  sources = move.sources(@layout.size(), choice, @layout.chosen_at)
   proof permutation_map(sources, range_list(0, @cards.size), source => @cards[source])
   prove range_list(0, @cards.size).map(source => @cards[source]) == @cards
+  prove if @layout.chosen_at is some(place) { sources.has(place) } by {
+    permutation_has_same_items(sources, range_list(0, @cards.size))
+    prove if @layout.chosen_at is some(place) { range_list(0, @cards.size)[place] == place }
+  }
+
+  prove if @layout.chosen_at is some(place) and not move is :counted(:choose, _) {
+    layout.chosen_at is some(now) and 0 <= now < sources.size and sources[now] == place
+  }
+
   Packet { cards: sources.map(source => @cards[source]), layout }
 }
 

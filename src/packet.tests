@@ -1,3 +1,4 @@
+import ./deal { Deal, Gather }
 import ./move { Limits }
 
 // Writes each card as its first place, from 1, with ^ if it's face up and * if it's the chosen one.
@@ -42,4 +43,26 @@ test "a choice that the move doesn't offer is refused" {
     == "refused"
   expect played(4, [(:counted(:cut, :between(Limits { least: 2, most: 5 })), 2)]) == "refused"
   expect played(4, [(:counted(:cut, :exactly(2)), 3)]) == "refused"
+}
+
+fn three_piles(gather: Gather, choice: Int = 1) -> (Move, Int) {
+  (:deal(Deal { piles: 3, gather }), choice)
+}
+
+test "piles may be uneven, and are stacked as the deal says" {
+  expect played(7, [three_piles(:first_on_top)]) == "7 4 1 5 2 6 3"
+  expect played(7, [three_piles(:last_on_top)]) == "6 3 5 2 7 4 1"
+  expect played(7, [three_piles(:any_order, 2)]) == "5 2 7 4 1 6 3"
+  expect played(7, [free(:choose, 4), three_piles(:chosen_pile_at(2))]) == "5 2 7 4* 1 6 3"
+  expect played(7, [free(:choose, 6), three_piles(:chosen_pile_at(1))]) == "6* 3 7 4 1 5 2"
+}
+
+test "a deal needs a card for each pile, and a chosen card if it looks for one" {
+  expect played(2, [three_piles(:first_on_top)]) == "refused"
+  expect played(7, [three_piles(:chosen_pile_at(2))]) == "refused"
+}
+
+test "the last card of a down-under deal ends on top" {
+  expect played(8, [(:down_under, 1)]) == "8 4 6 2 7 5 3 1"
+  expect played(5, [(:down_under, 1)]) == "2 4 5 3 1"
 }
