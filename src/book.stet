@@ -76,17 +76,12 @@ pub const spelling = Trick {
   finale: :chosen_at(5),
 }
 
-// A puzzle: it works for most spectators, and one change makes it certain.
+// A puzzle: it works for most spectators, and one more move makes it certain.
 pub const nearly = Trick {
-  name: "Nearly Down Under (can you mend it?)",
-  size: 8,
-  moves: [
-    choose_any,
-    :deal(Deal { piles: 2, gather: :chosen_pile_at(2) }),
-    :deal(Deal { piles: 4, gather: :chosen_pile_at(4) }),
-    :down_under,
-  ],
-  finale: :chosen_at(1),
+  name: "Nearly Fifteen (can you mend it?)",
+  size: 15,
+  moves: [choose_any, cut_anywhere, their_pile_in_the_middle, their_pile_in_the_middle],
+  finale: :chosen_at(8),
 }
 
 pub const blank = Trick {

@@ -1,0 +1,52 @@
+import ./book
+import ./deal { Deal }
+import ./move { Move }
+
+fn places_after(trick: Trick, moves: Size) -> List<Int> {
+  places = check(trick).places[moves]
+  List.filled_by(places.size, place => place + 1).filter(number => places[number - 1])
+}
+
+test "the classic tricks are certain" {
+  trick = each(book.nine_cards, book.twenty_one, book.baby_hummer, book.hummers_ten, book.spelling)
+  expect check(trick).verdict is :certain
+}
+
+test "the twenty-one card trick closes in on the middle" {
+  expect places_after(book.twenty_one, 0).is_empty()
+  expect places_after(book.twenty_one, 1).size == 21
+  expect places_after(book.twenty_one, 2) == [8, 9, 10, 11, 12, 13, 14]
+  expect places_after(book.twenty_one, 3) == [10, 11, 12]
+  expect places_after(book.twenty_one, 4) == [11]
+}
+
+test "with a deal left out, it's spoiled by a run that fails" {
+  trick = Trick { ..book.twenty_one, moves: book.twenty_one.moves[..3] }
+  :spoiled(run) = check(trick).verdict else panic("it should be spoiled")
+  expect run == [1, 1, 1]
+  expect trick.replay(run)?.layout.chosen_at == 9
+}
+
+test "the limit is exact, and a trick past it is unchecked even though it works" {
+  // 21 choices of card, and then one deal from each of 21, 7 and 3 layouts.
+  expect check(book.twenty_one, limit: 52).verdict is :certain
+  report = check(book.twenty_one, limit: 51)
+  expect report.verdict is :unchecked and report.places.size == 4
+}
+
+test "ten piles in any order are too many" {
+  shuffle: Move = :deal(Deal { piles: 10, gather: :any_order })
+  expect check(Trick { ..book.hummers_ten, moves: [shuffle], finale: :face_up(0) }).verdict
+    is :unchecked
+}
+
+test "a flaw is reported, with the places up to it" {
+  report = check(Trick { ..book.twenty_one, size: 2 })
+  expect report.verdict is :unplayable(Flaw { moves_before: 1, .. }) and report.places.size == 2
+}
+
+test "the book's puzzle can be spoiled, and can be mended" {
+  expect check(book.nearly).verdict is :spoiled(_)
+  moves = book.nearly.moves + book.nearly.moves[3..]
+  expect check(Trick { ..book.nearly, moves }).verdict is :certain
+}
