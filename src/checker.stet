@@ -2,8 +2,9 @@
 //
 // Runs that reach the same layout have the same future, so only one of them is followed further.
 // That's why ten free cuts of a deck take thousands of steps, and not 51 to the power of 10.
+import ./move { Move }
 import ./packet { Layout }
-import ./trick { Flaw, Trick }
+import ./trick { Flaw, Trick, is_run, layout_after }
 
 // How many choices are followed in one trick. It keeps the wait after an edit to about a second.
 pub const max_choices = 500_000
@@ -20,21 +21,78 @@ pub data Report {
 // Every layout that some number of moves can leave, each with one run that leaves it.
 type Reached = Map<Layout, List<Int>>
 
+// Whatever the spectator chooses in that many moves, the layout is among these.
+spec fn is_complete(trick: Trick, moves: Int, reached: Reached) -> Bool {
+  every run: List<Int> {
+    if run.size == moves and is_run(trick, run) {
+      layout_after(trick, run) is some(layout) and reached.has(layout)
+    }
+  }
+}
+
+// Each layout comes with choices that a spectator could make, and that lead to it.
+spec fn is_genuine(trick: Trick, moves: Int, reached: Reached) -> Bool {
+  every layout, run in reached {
+    run.size == moves and is_run(trick, run) and layout_after(trick, run) == layout
+  }
+}
+
+// Some spectator's first choices leave the chosen card at that place.
+pub spec fn could_be_at(trick: Trick, moves: Int, place: Int) -> Bool {
+  any run: List<Int> {
+    run.size == moves
+      and is_run(trick, run)
+      and layout_after(trick, run) is some(layout)
+      and layout.chosen_at == place
+  }
+}
+
+pub spec fn marks_are_right(trick: Trick, moves: Int, marks: [Bool]) -> Bool {
+  marks.size == trick.size
+    and every place, is_marked in marks { is_marked == could_be_at(trick, moves, place) }
+}
+
 pub fn check(trick: Trick, limit: Size = max_choices) -> Report {
+  // In a certain trick, whatever the spectator chooses can be played, and the finale works.
+  claim if result.verdict is :certain {
+    every run: List<Int> {
+      if run.size == trick.moves.size and is_run(trick, run) {
+        layout_after(trick, run) is some(layout) and trick.finale.works(layout)
+      }
+    }
+  }
+
+  // A spectator could make a spoiler's choices, and when they're replayed the finale fails.
+  claim if result.verdict is :spoiled(run) {
+    run.size == trick.moves.size
+      and is_run(trick, run)
+      and layout_after(trick, run) is some(layout)
+      and not trick.finale.works(layout)
+  }
+
+  // A place is marked if the chosen card could be there, and only then.
+  claim every moves, marks in result.places { marks_are_right(trick, moves, marks) }
+  claim if result.verdict is :certain | :spoiled(_) { result.places.size == trick.moves.size + 1 }
+
   flaw = trick.first_flaw()
   playable = flaw?.moves_before else trick.moves.size
 
   var reached = Reached()
   reached[Layout.fresh(trick.size)] = []
-  var places: List<List<Bool>> = [chosen_places(reached, trick.size)]
+  var places: List<List<Bool>> = [chosen_places(trick, 0, reached)]
   var followed = 0
   for index in 0..playable {
+    invariant followed <= limit and places.size == index + 1
+    invariant is_complete(trick, index, reached)
+    invariant is_genuine(trick, index, reached)
+    invariant every moves, marks in places { marks_are_right(trick, moves, marks) }
+
     (first, last) = trick.moves[index].choice_range(trick.size)
     followed += reached.size * (last - first + 1)
     if followed > limit { break }
 
     reached = follow(trick, index, reached)
-    places.push(chosen_places(reached, trick.size))
+    places.push(chosen_places(trick, index + 1, reached))
   }
 
   if flaw is some(found) { return Report { verdict: :unplayable(found), places } }
@@ -42,13 +100,33 @@ pub fn check(trick: Trick, limit: Size = max_choices) -> Report {
   Report { verdict: judge(trick, reached), places }
 }
 
+spec fn leads_into(layout: Layout, move: Move, first: Int, end: Int, next: Reached) -> Bool {
+  every choice in first..end { layout.after(move, choice) is some(left) and next.has(left) }
+}
+
 // Makes the move at that index from every layout, with every choice.
 fn follow(trick: Trick, index: Size, reached: Reached) -> Reached {
+  require index < trick.moves.size
+  proved require is_complete(trick, index, reached), is_genuine(trick, index, reached)
+
+  claim is_complete(trick, index + 1, result)
+  claim is_genuine(trick, index + 1, result)
+
   move = trick.moves[index]
   (first, last) = move.choice_range(trick.size)
   var next = Reached()
   for layout, run in reached {
+    invariant is_genuine(trick, index + 1, next)
+    invariant every done, _ in reached {
+      _rest.has(done) or leads_into(done, move, first, last + 1, next)
+    }
+
+    spec before = next
     for choice in first..last + 1 {
+      invariant is_genuine(trick, index + 1, next)
+      invariant every known, _ in before { next.has(known) }
+      invariant leads_into(layout, move, first, choice, next)
+
       left = layout.after(move, choice) else panic("a move with no flaw can be made")
       if not next.has(left) { next[left] = run + [choice] }
     }
@@ -57,9 +135,21 @@ fn follow(trick: Trick, index: Size, reached: Reached) -> Reached {
   next
 }
 
-fn chosen_places(reached: Reached, size: Size) -> List<Bool> {
-  var places = List.filled(size, false)
+fn chosen_places(trick: Trick, moves: Size, reached: Reached) -> List<Bool> {
+  proved require is_complete(trick, moves, reached), is_genuine(trick, moves, reached)
+
+  claim marks_are_right(trick, moves, result)
+
+  var places = List.filled(trick.size, false)
   for layout, _ in reached {
+    invariant places.size == trick.size
+    invariant every place, is_marked in places { not is_marked or could_be_at(trick, moves, place) }
+    invariant every done, _ in reached {
+      if not _rest.has(done) and done.chosen_at is some(place) {
+        place < places.size and places[place]
+      }
+    }
+
     if layout.chosen_at is some(place) { places[place] = true }
   }
 
@@ -67,6 +157,15 @@ fn chosen_places(reached: Reached, size: Size) -> List<Bool> {
 }
 
 fn judge(trick: Trick, reached: Reached) -> Verdict {
+  claim result is :certain | :spoiled(_)
+  claim if result is :certain {
+    every layout, _ in reached { trick.finale.works(layout) }
+  }
+
+  claim if result is :spoiled(spoiler) {
+    any layout, run in reached { run == spoiler and not trick.finale.works(layout) }
+  }
+
   for layout, run in reached {
     if not trick.finale.works(layout) { return :spoiled(run) }
   }

@@ -18,12 +18,23 @@ pub type Gather =
 pub data Deal { piles: PileCount, gather: Gather }
   where not (gather is :chosen_pile_at(level) and level > piles)
 
-pub fn Deal.choice_count(self) -> Int {
+// How many orders there are to stack this many piles in.
+pub spec fn orders(piles: Int) -> Int {
   claim result >= 1
+
+  if piles <= 0 { 1 } else { piles * orders(piles - 1) }
+}
+
+pub fn Deal.choice_count(self) -> Int {
+  claim result == if @gather is :any_order { orders(@piles) } else { 1 }
 
   var count = 1
   if @gather is :any_order {
-    for piles in 2..=@piles { count *= piles }
+    for piles in 0..@piles {
+      invariant count == orders(piles)
+
+      count *= piles + 1
+    }
   }
 
   count

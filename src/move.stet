@@ -23,8 +23,25 @@ pub type Amount = exactly(Count) | between(Limits) | anything
 
 pub data Limits { least: Count, most: Count } where least <= most
 
+// What a spectator may choose. The claims use this, and not the range that the code works out.
+pub spec fn offers(move: Move, size: Int, choice: Int) -> Bool {
+  match move {
+    :counted(_, :exactly(count)) => choice == count
+    :counted(_, :between(limits)) => limits.least <= choice <= limits.most
+    :counted(action, :anything) =>
+      choice >= 1 and (choice < size or (choice == size and action != :cut))
+    :deal(dealing) if dealing.gather is :any_order => 1 <= choice <= deal.orders(dealing.piles)
+    :deal(_) | :down_under | :turn_packet | :turn_every_second => choice == 1
+  }
+}
+
 // The first and the last of a move's choices.
 pub fn Move.choice_range(self, size: PacketSize) -> (Int, Int) {
+  claim 1 <= result.0 <= result.1
+  claim every choice: Int {
+    offers(self, size, choice) == (result.0 <= choice <= result.1)
+  }
+
   match self {
     :counted(_, :exactly(count)) => (count, count)
     :counted(_, :between(limits)) => (limits.least, limits.most)

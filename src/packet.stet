@@ -5,6 +5,7 @@ import ./move { Move }
 // All that a move or a finale depends on: which places hold a face-up card, and which holds the
 // chosen one. The cards' names are left out, so many packets share one layout.
 pub data Layout { faces_up: Faces, chosen_at: Int? }
+  where not (chosen_at is some(place) and (place < 0 or place >= faces_up.size))
 
 pub type Faces = List<Bool> where 2 <= it.size <= cards.deck_size
 
@@ -29,7 +30,6 @@ pub fn Layout.after(self, move: Move, choice: Int) -> Layout? {
 
 pub type Packet { pub readonly cards: List<Card>, pub readonly layout: Layout }
   claim @cards.size == @layout.faces_up.size
-  claim if @layout.chosen_at is some(place) { 0 <= place < @cards.size }
 
 // A packet in order and face down, from which no card has been chosen.
 pub fn Packet.fresh(size: PacketSize) -> Packet {
@@ -40,6 +40,8 @@ pub fn Packet.fresh(size: PacketSize) -> Packet {
 pub fn Packet.after(self, move: Move, choice: Int) -> Packet? {
   // No move loses or duplicates a card.
   claim if result is some(next) { is_permutation(next.cards, @cards) }
+
+  claim result?.layout == @layout.after(move, choice)
 
   // The chosen card stays the same card, unless the move chooses another.
   claim if result is some(next) and not move is :counted(:choose, _) {

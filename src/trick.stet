@@ -37,6 +37,8 @@ pub data Flaw { moves_before: Size, lack: Lack }
 pub type Lack = cards(needed: Int) | chosen_card
 
 pub fn Trick.first_flaw(self) -> Flaw? {
+  claim if result is some(flaw) { flaw.moves_before <= @moves.size }
+
   var has_chosen = false
   for index, move in @moves {
     if move.cards_needed() > @size {
@@ -61,12 +63,31 @@ pub fn Trick.first_flaw(self) -> Flaw? {
   none
 }
 
+// Whether a spectator could make these choices, in the trick's first moves.
+pub spec fn is_run(trick: Trick, run: [Int]) -> Bool {
+  run.size <= trick.moves.size
+    and every i in 0..run.size { move.offers(trick.moves[i], trick.size, run[i]) }
+}
+
+// The layout that `replay` leaves.
+pub spec fn layout_after(trick: Trick, run: [Int]) -> Layout? {
+  choice = run.last() else return Layout.fresh(trick.size)
+  before = try layout_after(trick, run[..run.size - 1])
+  before.after(try trick.moves.get(run.size - 1), choice)
+}
+
 // Plays a run on a fresh packet. Returns none if one of its moves can't be made with its choice.
 pub fn Trick.replay(self, run: [Int]) -> Packet? {
   // The packet still has each of the cards that it began with, once.
   claim if result is some(packet) { is_permutation(packet.cards, range_list(0, @size)) }
+  claim result?.layout == layout_after(self, run)
 
   var packet = Packet.fresh(@size)
-  for index, choice in run { packet = try packet.after(try @moves.get(index), choice) }
+  for index, choice in run {
+    invariant layout_after(self, run[..index]) == packet.layout
+
+    packet = try packet.after(try @moves.get(index), choice)
+  }
+
   packet
 }
