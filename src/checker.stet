@@ -87,8 +87,7 @@ pub fn check(trick: Trick, limit: Size = max_choices) -> Report {
     invariant is_genuine(trick, index, reached)
     invariant every moves, marks in places { marks_are_right(trick, moves, marks) }
 
-    (first, last) = trick.moves[index].choice_range(trick.size)
-    followed += reached.size * (last - first + 1)
+    followed += reached.size * trick.moves[index].choice_count(trick.size)
     if followed > limit { break }
 
     reached = follow(trick, index, reached)

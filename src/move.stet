@@ -52,6 +52,11 @@ pub fn Move.choice_range(self, size: PacketSize) -> (Int, Int) {
   }
 }
 
+pub fn Move.choice_count(self, size: PacketSize) -> Int {
+  (first, last) = @choice_range(size)
+  last - first + 1
+}
+
 pub fn Move.cards_needed(self) -> Count {
   match self {
     :counted(_, :exactly(count)) => count

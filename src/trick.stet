@@ -63,6 +63,13 @@ pub fn Trick.first_flaw(self) -> Flaw? {
   none
 }
 
+// How many ways the whole trick can go, or none if that's too many for an Int.
+pub fn Trick.run_count(self) -> Int? {
+  var count = 1
+  for move in @moves { count = try count.checked_mul(move.choice_count(@size)) }
+  count
+}
+
 // Whether a spectator could make these choices, in the trick's first moves.
 pub spec fn is_run(trick: Trick, run: [Int]) -> Bool {
   run.size <= trick.moves.size
