@@ -6,7 +6,8 @@ import io
 import screen_io { ScreenIo }
 import terminal
 import extra/term_ui as ui
-import ./packet { Packet }
+import ./book
+import ./rehearsal { Rehearsal }
 import ./view
 
 // Invent self-working card tricks, and see whether a spectator can spoil them.
@@ -16,10 +17,10 @@ data Options is cli.Cli {}
 const time_to_stop = 5s
 
 // Takes over the terminal, runs the view until it ends, and then puts the terminal back.
-fn run_on_screen(edit packet: Packet) -> ui.Ending {
+fn run_on_screen(edit rehearsal: Rehearsal) -> ui.Ending {
   (ending, received) = terminal.full_screen(time_to_stop, screen => with ScreenIo = screen.io() {
-    ui.run(edit packet, (edit draft, edit provider) => with ui.View = edit provider {
-      view.show(draft)
+    ui.run(edit rehearsal, (edit draft, edit provider) => with ui.View = edit provider {
+      view.show(edit draft)
     })
   })
 
@@ -30,8 +31,8 @@ fn run_on_screen(edit packet: Packet) -> ui.Ending {
 
 fn main() -> u8 {
   _ = cli.read<Options>("cardtricks") catch e { return cli.report(e) }
-  var packet = Packet.fresh(9)
-  ending = run_on_screen(edit packet) catch e {
+  var rehearsal = Rehearsal.new(book.nine_cards)
+  ending = run_on_screen(edit rehearsal) catch e {
     return io.report(1, "cardtricks: can't use the terminal: {e}")
   }
 

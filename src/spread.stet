@@ -9,13 +9,19 @@ const back_style = Style { color: :numbered(231), background: :numbered(25) }
 const red_face_style = Style { color: :numbered(160), background: :numbered(231), bold: true }
 const black_face_style = Style { color: :numbered(16), background: :numbered(231), bold: true }
 
+pub const chosen_mark = "★"
+pub const chosen_style = Style { color: :magenta, bold: true }
+pub const possible_mark = "▲"
+pub const possible_style = Style { color: :cyan, bold: true }
+
 // Each card has its place's number above it, and a row for a mark below it.
 table Scale | columns: Int | rows: Int {
   large     | 6            | 6
   small     | 4            | 4
 }
 
-pub fn show(packet: Packet) {
+// `possible` says where else the chosen card could be, if that's known.
+pub fn show(packet: Packet, possible: List<Bool>?) {
   ui.with_size(height: :fit, (columns, _) => {
     size = packet.cards.size
     scale: Scale = if size * Scale.large.columns <= columns + 1 { :large } else { :small }
@@ -23,13 +29,21 @@ pub fn show(packet: Packet) {
     ui.canvas(height: :fixed(size.ceil_div(per_band) * scale.rows), (edit frame) => {
       for place in 0..size {
         corner = (place % per_band * scale.columns, place / per_band * scale.rows)
-        draw_place(edit frame, corner, scale, packet, place)
+        is_possible = possible is some(marks) and marks[place]
+        draw_place(edit frame, corner, scale, packet, place, is_possible)
       }
     })
   })
 }
 
-fn draw_place(edit frame: Frame, corner: (Int, Int), scale: Scale, packet: Packet, place: Size) {
+fn draw_place(
+  edit frame: Frame,
+  corner: (Int, Int),
+  scale: Scale,
+  packet: Packet,
+  place: Size,
+  is_possible: Bool,
+) {
   (left, top) = corner
   middle = left + (scale.columns - 1) / 2
   number = "{place + 1}"
@@ -39,6 +53,13 @@ fn draw_place(edit frame: Frame, corner: (Int, Int), scale: Scale, packet: Packe
   is_face_up = packet.layout.faces_up[place]
   for row, line in card_picture(card, is_face_up, scale) {
     frame.put(left, top + 1 + row, line, card_style(card, is_face_up))
+  }
+
+  bottom = top + scale.rows - 1
+  if packet.layout.chosen_at == place {
+    frame.put(middle, bottom, chosen_mark, chosen_style)
+  } else if is_possible {
+    frame.put(middle, bottom, possible_mark, possible_style)
   }
 }
 

@@ -133,6 +133,24 @@ pub fn outcome(finale: Finale, packet: Packet) -> Text {
   "{theirs} is {facing}, like {alike.with_noun("other", "others")}."
 }
 
+// Lists the marked places, as in "at 2, 5 to 8".
+pub fn places(marks: [Bool]) -> Text {
+  if marks.all(is_marked => is_marked) { return "anywhere" }
+
+  var stretches = List<Text>(), passed = 0
+  for stretch in marks.chunks_by(is_marked => is_marked) {
+    (first, last) = (passed + 1, passed + stretch.size)
+    if stretch[0] {
+      stretches.push(if first == last { "{first}" } else { "{first} to {last}" })
+    }
+
+    passed = last
+  }
+
+  only = if marks.count(is_marked => is_marked) == 1 { "only " } else { "" }
+  "{only}at {stretches.join(", ")}"
+}
+
 pub table headline(verdict: Verdict) -> Str {
   :certain       => "CERTAIN"
   :spoiled(_)    => "CAN BE SPOILED"

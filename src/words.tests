@@ -28,3 +28,8 @@ test "a deal tells how the piles were stacked" {
   packet = book.twenty_one.replay([4]) else panic("it can be played")
   expect event(book.twenty_one.moves[1], 1, packet) == "The piles are stacked 2, 1, 3 from the top."
 }
+
+test "neighboring places are listed together" {
+  expect places([true, false, true, true, true, false]) == "at 1, 3 to 5"
+  expect places([false, true]) == "only at 2" and places([true, true]) == "anywhere"
+}

@@ -1,0 +1,51 @@
+// A trick on the table: its verdict, one example of a spectator's choices, and how far that example
+// has been stepped through.
+import ./cards
+import ./checker { Report }
+import ./move { Move }
+import ./packet { Packet }
+import ./trick { Trick, is_run }
+
+// Step 0 is the start, step n is just after move n, and the last step is the finale.
+pub type Rehearsal {
+  pub readonly trick: Trick,
+  pub readonly report: Report,
+  pub readonly example: List<Int>,
+  pub readonly step: Size,
+}
+  // The verdict is never out of date.
+  claim @report == checker.check(@trick)
+  claim @example.size == @trick.moves.size and is_run(@trick, @example)
+  claim @step <= @trick.moves.size + 1
+
+// The example starts with each choice in the middle of its range.
+pub fn Rehearsal.new(take trick: Trick) -> Rehearsal {
+  example = trick.moves.map(move => middle_choice(move, trick.size))
+  Rehearsal { report: checker.check(trick), trick, example, step: 0 }
+}
+
+fn middle_choice(move: Move, size: cards.PacketSize) -> Int {
+  (first, last) = move.choice_range(size)
+  first + (last - first) / 2
+}
+
+pub fn Rehearsal.finale_step(self) -> Size { @trick.moves.size + 1 }
+
+pub fn Rehearsal.go_to(edit self, step: Size) {
+  require step <= @finale_step()
+
+  @step = step
+}
+
+// The index of this step's move, or none at the start and the finale.
+pub fn Rehearsal.move_index(self) -> Size? {
+  if 1 <= @step <= @trick.moves.size { @step - 1 } else { none }
+}
+
+fn Rehearsal.moves_made(self) -> Size { min(@step, @trick.moves.size) }
+
+// The example's packet at this step, or none if a flaw stops the trick before then.
+pub fn Rehearsal.packet(self) -> Packet? { @trick.replay(@example[..@moves_made()]) }
+
+// Where the chosen card could be at this step, or none if the checker didn't get this far.
+pub fn Rehearsal.possible_places(self) -> List<Bool>? { @report.places.get(@moves_made()) }
