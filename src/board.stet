@@ -116,5 +116,6 @@ fn verdict_line(rehearsal: Rehearsal) {
       style: Style { color: verdict_color(verdict), reverse: true, bold: true },
     },
     Run { text: " {words.explanation(rehearsal.trick, verdict)}", style: bold },
+    Run { text: if verdict is :spoiled(_) { " Press s to watch." } else { "" } },
   ])
 }

@@ -37,6 +37,14 @@ spec fn is_genuine(trick: Trick, moves: Int, reached: Reached) -> Bool {
   }
 }
 
+// A spectator could make these choices, and when they're replayed the finale fails.
+pub spec fn spoils(trick: Trick, run: [Int]) -> Bool {
+  run.size == trick.moves.size
+    and is_run(trick, run)
+    and layout_after(trick, run) is some(layout)
+    and not trick.finale.works(layout)
+}
+
 // Some spectator's first choices leave the chosen card at that place.
 pub spec fn could_be_at(trick: Trick, moves: Int, place: Int) -> Bool {
   any run: List<Int> {
@@ -62,13 +70,7 @@ pub fn check(trick: Trick, limit: Size = max_choices) -> Report {
     }
   }
 
-  // A spectator could make a spoiler's choices, and when they're replayed the finale fails.
-  claim if result.verdict is :spoiled(run) {
-    run.size == trick.moves.size
-      and is_run(trick, run)
-      and layout_after(trick, run) is some(layout)
-      and not trick.finale.works(layout)
-  }
+  claim if result.verdict is :spoiled(run) { spoils(trick, run) }
 
   // A place is marked if the chosen card could be there, and only then.
   claim every moves, marks in result.places { marks_are_right(trick, moves, marks) }

@@ -6,8 +6,8 @@ import io
 import screen_io { ScreenIo }
 import terminal
 import extra/term_ui as ui
+import ./app { App }
 import ./book
-import ./rehearsal { Rehearsal }
 import ./view
 
 // Invent self-working card tricks, and see whether a spectator can spoil them.
@@ -17,9 +17,9 @@ data Options is cli.Cli {}
 const time_to_stop = 5s
 
 // Takes over the terminal, runs the view until it ends, and then puts the terminal back.
-fn run_on_screen(edit rehearsal: Rehearsal) -> ui.Ending {
+fn run_on_screen(edit app: App) -> ui.Ending {
   (ending, received) = terminal.full_screen(time_to_stop, screen => with ScreenIo = screen.io() {
-    ui.run(edit rehearsal, (edit draft, edit provider) => with ui.View = edit provider {
+    ui.run(edit app, (edit draft, edit provider) => with ui.View = edit provider {
       view.show(edit draft)
     })
   })
@@ -31,8 +31,8 @@ fn run_on_screen(edit rehearsal: Rehearsal) -> ui.Ending {
 
 fn main() -> u8 {
   _ = cli.read<Options>("cardtricks") catch e { return cli.report(e) }
-  var rehearsal = Rehearsal.new(book.nine_cards)
-  ending = run_on_screen(edit rehearsal) catch e {
+  var app = App.new(book.nine_cards)
+  ending = run_on_screen(edit app) catch e {
     return io.report(1, "cardtricks: can't use the terminal: {e}")
   }
 

@@ -1,7 +1,7 @@
 // A trick on the table: its verdict, one example of a spectator's choices, and how far that example
 // has been stepped through.
 import ./cards
-import ./checker { Report }
+import ./checker { Report, spoils }
 import ./move { Move }
 import ./packet { Packet }
 import ./trick { Trick, is_run }
@@ -15,6 +15,7 @@ pub type Rehearsal {
 }
   // The verdict is never out of date.
   claim @report == checker.check(@trick)
+  claim if @report.verdict is :spoiled(run) { spoils(@trick, run) }
   claim @example.size == @trick.moves.size and is_run(@trick, @example)
   claim @step <= @trick.moves.size + 1
 
@@ -35,6 +36,28 @@ pub fn Rehearsal.go_to(edit self, step: Size) {
   require step <= @finale_step()
 
   @step = step
+}
+
+// Moves the example's choice along its range. After the last choice comes the first.
+pub fn Rehearsal.shift_choice(edit self, index: Size, offset: Int) {
+  require index < @trick.moves.size
+
+  (first, last) = @trick.moves[index].choice_range(@trick.size)
+  @example[index] = first + (@example[index] - first + offset).floor_mod(last - first + 1)
+}
+
+// Makes the spoiler the example, and goes back to the start. Returns false if there isn't one.
+pub fn Rehearsal.load_spoiler(edit self) -> Bool {
+  claim result == (@report.verdict is :spoiled(_))
+  claim @trick == old @trick
+
+  // The example that's then played ends with a finale that fails.
+  claim if result { spoils(@trick, @example) }
+
+  :spoiled(run) = @report.verdict else return false
+  @example = run
+  @step = 0
+  true
 }
 
 // The index of this step's move, or none at the start and the finale.

@@ -1,12 +1,51 @@
 // What the screen shows, and what each key does.
 import extra/term_ui as ui
+import extra/tui { Style }
+import ./app { App }
 import ./board
-import ./rehearsal { Rehearsal }
+import ./keys { hints, is_typed }
+
+// How long each step stays on the screen while an example plays.
+const pace = 2s
 
 // This runs again after every key or timer, so change the state only inside a handler, such as
 // `if ui.is_pressed(…)` or `if ui.every(…)`.
-pub fn show(edit rehearsal: Rehearsal) {
-  rehearsal.go_to(board.show(rehearsal))
-  if ui.is_pressed(:char('q'), help: "quit") { ui.quit() }
-  ui.key_help()
+pub fn show(edit app: App) {
+  // Any key clears the notice and stops the play. Space does no more, or it would start it again.
+  ui.intercept_keys(event => {
+    app.notice.clear()
+    replace(edit app.is_playing, false) and event is :key(:char(' '), _)
+  })
+
+  app.rehearsal.go_to(board.show(app.rehearsal))
+  footer(app)
+  rehearsing_keys(edit app)
+  if is_typed('q') { ui.quit() }
+  if app.is_playing and ui.every("play", pace) { app.advance() }
+}
+
+fn footer(app: App) {
+  if not app.notice.is_empty() {
+    ui.text(app.notice, style: Style { bold: true, reverse: true })
+  } else if app.is_playing {
+    hints([("Playing…", "press Space to pause")])
+  } else {
+    hints([
+      ("↑↓", "step"),
+      ("←→", "other choice"),
+      ("Space", "play"),
+      ("r", "random spectator"),
+      ("s", "show spoiler"),
+    ])
+  }
+
+  hints([("q", "quit")])
+}
+
+fn rehearsing_keys(edit app: App) {
+  if ui.is_pressed(:left) { app.try_another_choice(-1) }
+  if ui.is_pressed(:right) { app.try_another_choice(1) }
+  if is_typed(' ') { app.play() }
+  if is_typed('r') { app.play_random_spectator() }
+  if is_typed('s') { app.play_spoiler() }
 }

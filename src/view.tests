@@ -6,13 +6,35 @@ import ./move { Move }
 import ./trick { Trick }
 
 const down = "\x1b[B"
+const right = "\x1b[C"
+const left = "\x1b[D"
 const end = "\x1b[F"
 
-fn screen_after(trick: Trick, keys: Str) -> Text {
-  var rehearsal = Rehearsal.new(trick), session = ui.Session.new((80, 24))
-  session.send_keys(keys)
-  frame = session.render((edit provider) => with ui.View = edit provider { show(edit rehearsal) })
-  frame.text()
+type Desk { app: App, session: ui.Session }
+
+fn Desk.new(trick: Trick) -> Desk {
+  Desk { app: App.new(trick), session: ui.Session.new((80, 24)) }
+}
+
+// Types the keys, and returns the text on the screen.
+fn Desk.press(edit self, typed: Str) -> Text {
+  @session.send_keys(typed, uses_alt: false)
+  edit app = @app
+  @session.render((edit provider) => with ui.View = edit provider { show(edit app) }).text()
+}
+
+fn Desk.wait(edit self, steps: Int) -> Text {
+  for _ in 0..steps {
+    @session.advance(pace)
+    _ = @press("")
+  }
+
+  @press("")
+}
+
+fn screen_after(trick: Trick, typed: Str) -> Text {
+  var desk = Desk.new(trick)
+  desk.press(typed)
 }
 
 test "a few cards are drawn large" {
@@ -49,4 +71,45 @@ test "a trick is only played as far as its flaw" {
   expect screen_after(trick, down).contains("it could be anywhere")
   expect screen_after(trick, down.repeat(2)).contains("can't be played this far")
   expect screen_after(Trick { ..trick, size: 9 }, end).contains("The finale can't be shown yet.")
+}
+
+test "the arrows go round the spectator's choices" {
+  expect screen_after(book.nine_cards, down.repeat(2) + right).contains("They cut 5 cards")
+  expect screen_after(book.nine_cards, down.repeat(2) + left.repeat(4)).contains("They cut 8 cards")
+  expect screen_after(book.nine_cards, down.repeat(3) + right).contains("has no choice")
+}
+
+test "s plays out a spoiler, which ends in a finale that fails" {
+  var desk = Desk.new(book.nearly)
+  expect desk.press(down.repeat(2) + left.repeat(3) + end).contains("Ta-da!")
+  expect desk.press(each("s", "S")).contains("at the start")
+  expect desk.wait(1).contains("They choose the 1st card.")
+  expect desk.wait(4).contains("Spoiled! Their card, the A♠, is 9th from the top.")
+  expect not desk.app.is_playing
+}
+
+test "a certain trick has no spoiler, and the next key clears the notice" {
+  expect screen_after(book.nine_cards, "s").contains("No spectator can spoil")
+  expect not screen_after(book.nine_cards, "s" + down).contains("No spectator can spoil")
+}
+
+test "Space plays, pauses and plays on" {
+  var desk = Desk.new(book.nine_cards)
+  _ = desk.press(" ")
+  expect desk.wait(2).contains("after move 2")
+  _ = desk.press(" ")
+  expect desk.wait(2).contains("after move 2")
+  _ = desk.press(" ")
+  expect desk.wait(9).contains("Ta-da!")
+}
+
+test "random spectators differ, and none spoils a certain trick" {
+  var desk = Desk.new(book.baby_hummer), examples = Set<List<Int>>()
+  for _ in 0..20 {
+    _ = desk.press("r")
+    expect desk.wait(10).contains("Ta-da!")
+    examples.add(desk.app.rehearsal.example)
+  }
+
+  expect examples.size > 1
 }
