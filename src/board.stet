@@ -36,7 +36,7 @@ pub fn show(rehearsal: Rehearsal) -> Size {
 fn step_row(rehearsal: Rehearsal, step: Size) {
   trick = rehearsal.trick
   ui.row(gap: 2, padding: (1, 0), () => {
-    if step == 0 { return labeled("Start", words.start(trick)) }
+    if step == 0 { return labeled("Start", words.start(trick.size)) }
     move = trick.moves.get(step - 1) else return labeled("Finale", words.promise(trick.finale))
 
     labeled("{step}", words.instruction(move))

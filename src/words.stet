@@ -20,7 +20,7 @@ pub fn ordinal(number: Int) -> Text {
 
 pub fn card_count(count: Int) -> Text { count.with_noun("card", "cards") }
 
-pub fn start(trick: Trick) -> Text { "Hold {trick.size} cards face down." }
+pub fn start(size: Int) -> Text { "Hold {size} cards face down." }
 
 pub fn instruction(move: Move) -> Text {
   match move {
