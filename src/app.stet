@@ -1,9 +1,19 @@
 // The state of the interface, and what the user can do to it.
+import ./form { Line, Nudge }
+import ./move { Move }
 import ./rehearsal { Rehearsal }
 import ./trick { Trick }
 
+pub type Dialog = closed | move_menu | form(Draft)
+
+// A line that's being set up. The trick doesn't change until it's accepted.
+pub data Draft { line: Line, is_new: Bool, row: Size = 0 }
+
 pub data App {
   rehearsal: Rehearsal,
+  // The trick and its selected step before each edit, for undo.
+  past: List<(Frozen<Trick>, Size)> = [],
+  dialog: Dialog = :closed,
   // Whether the example is stepping forward by itself.
   is_playing: Bool = false,
   // A reply to the last key, such as why it did nothing.
@@ -50,4 +60,89 @@ pub fn App.try_another_choice(edit self, offset: Int) {
   } else {
     @notice = "The spectator has no choice at this step."
   }
+}
+
+// Every edit comes through here, so that it's checked and can be undone.
+fn App.change_to(edit self, take trick: Trick, step: Size) {
+  @dialog = :closed
+  if trick != @rehearsal.trick {
+    @past.push((Frozen.of(@rehearsal.trick), @rehearsal.step))
+    @rehearsal = Rehearsal.new(trick)
+  }
+
+  @rehearsal.go_to(step)
+}
+
+pub fn App.undo(edit self) {
+  (trick, step) = @past.pop() else return @notice.add("There's nothing to undo.")
+  @rehearsal = Rehearsal.new(trick)
+  @rehearsal.go_to(step)
+}
+
+pub fn App.begin_adding(edit self, move: Move) {
+  line: Line = :move(move)
+  @dialog = :form(Draft { line, is_new: true })
+  if line.fields().is_empty() { @accept_draft() }
+}
+
+pub fn App.begin_changing(edit self) {
+  trick = @rehearsal.trick
+  line: Line = match @rehearsal.move_index() {
+    some(index) => :move(trick.moves[index])
+    none if @rehearsal.step == 0 => :start(trick.size)
+    none => :finale(trick.finale)
+  }
+
+  if line.fields().is_empty() { return @notice.add("This move has no settings to change.") }
+  @dialog = :form(Draft { line, is_new: false })
+}
+
+pub fn App.select_field(edit self, offset: Nudge) {
+  if edit @dialog is :form(draft) {
+    draft.row = (draft.row + offset).floor_mod(draft.line.fields().size)
+  }
+}
+
+pub fn App.nudge_field(edit self, offset: Nudge) {
+  if edit @dialog is :form(draft) {
+    (field, _) = draft.line.fields()[draft.row]
+    draft.line = draft.line.nudged(field, offset, @rehearsal.trick.size)
+  }
+}
+
+// A new move goes below the selected line, or last if that's the finale.
+pub fn App.accept_draft(edit self) {
+  :form(draft) = @dialog else return
+  var trick = @rehearsal.trick, step = @rehearsal.step
+  match draft.line {
+    :start(size) => trick.size = size
+    :move(move) if draft.is_new => {
+      step = min(step, trick.moves.size) + 1
+      trick.moves.insert(step - 1, move)
+    }
+    :move(move) => trick.moves[step - 1] = move
+    :finale(finale) => trick.finale = finale
+  }
+
+  @change_to(trick, step)
+}
+
+pub fn App.remove_move(edit self) {
+  index = @rehearsal.move_index() else return @notice.add("Only a move can be removed.")
+  var trick = @rehearsal.trick
+  trick.moves.remove(index)
+  @change_to(trick, index + 1)
+}
+
+// Swaps the selected move with the one above or below it.
+pub fn App.shift_move(edit self, offset: Nudge) {
+  index = @rehearsal.move_index() else return @notice.add("Only a move can change places.")
+  var trick = @rehearsal.trick
+  other = index + offset
+  if other < 0 or other >= trick.moves.size {
+    return @notice.add("That move can't go any further.")
+  }
+
+  trick.moves.swap(index, other)
+  @change_to(trick, other + 1)
 }

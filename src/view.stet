@@ -3,6 +3,7 @@ import extra/term_ui as ui
 import extra/tui { Style }
 import ./app { App }
 import ./board
+import ./dialogs
 import ./keys { hints, is_typed }
 
 // How long each step stays on the screen while an example plays.
@@ -20,8 +21,10 @@ pub fn show(edit app: App) {
   app.rehearsal.go_to(board.show(app.rehearsal))
   footer(app)
   rehearsing_keys(edit app)
+  editing_keys(edit app)
   if is_typed('q') { ui.quit() }
   if app.is_playing and ui.every("play", pace) { app.advance() }
+  dialogs.show(edit app)
 }
 
 fn footer(app: App) {
@@ -39,7 +42,7 @@ fn footer(app: App) {
     ])
   }
 
-  hints([("q", "quit")])
+  hints([("a", "add"), ("Enter", "change"), ("x", "remove"), ("u", "undo"), ("q", "quit")])
 }
 
 fn rehearsing_keys(edit app: App) {
@@ -48,4 +51,13 @@ fn rehearsing_keys(edit app: App) {
   if is_typed(' ') { app.play() }
   if is_typed('r') { app.play_random_spectator() }
   if is_typed('s') { app.play_spoiler() }
+}
+
+fn editing_keys(edit app: App) {
+  if is_typed('a') { app.dialog = :move_menu }
+  if ui.is_pressed(:enter) { app.begin_changing() }
+  if is_typed('x') or ui.is_pressed(:delete) { app.remove_move() }
+  if is_typed('[') { app.shift_move(-1) }
+  if is_typed(']') { app.shift_move(1) }
+  if is_typed('u') { app.undo() }
 }

@@ -8,6 +8,7 @@ import ./trick { Trick }
 const down = "\x1b[B"
 const right = "\x1b[C"
 const left = "\x1b[D"
+const escape = "\x1b"
 const end = "\x1b[F"
 
 type Desk { app: App, session: ui.Session }
@@ -112,4 +113,52 @@ test "random spectators differ, and none spoils a certain trick" {
   }
 
   expect examples.size > 1
+}
+
+test "a trick is invented from the keys, and checked at each edit" {
+  var desk = Desk.new(book.blank)
+  expect desk.press(end + "ad" + down + left + down).contains("Put their card's pile on top.")
+  expect desk.press("\r").contains("CAN BE SPOILED")
+  expect desk.press("ad" + right + right + down + left + down + left + "\r").contains("only at 2")
+  expect desk.press("ac" + right + "\r").contains("CERTAIN")
+}
+
+test "the packet's size and the finale can be changed" {
+  var desk = Desk.new(book.twenty_one)
+  expect desk.press("\r" + right.repeat(6) + "\r").contains("CAN BE SPOILED")
+  expect desk.press(end + "\r" + down + right.repeat(3) + "\r").contains("CERTAIN")
+  expect desk.app.rehearsal.trick == Trick { ..book.twenty_one, size: 27, finale: :chosen_at(14) }
+}
+
+test "Esc drops a draft" {
+  var desk = Desk.new(book.twenty_one)
+  _ = desk.press("\r" + right + escape)
+  expect desk.app.rehearsal.trick == book.twenty_one and desk.press("u").contains("nothing to undo")
+}
+
+test "moves are removed and reordered, and undo brings back each verdict" {
+  var desk = Desk.new(book.twenty_one)
+  expect desk.press(down + "]").contains("Move 1 needs a card to be chosen first.")
+  expect desk.press("[[").contains("can't go any further")
+  expect desk.press(down + "x").contains("CAN BE SPOILED")
+  expect desk.press("u").contains("CERTAIN") and desk.press("u").contains("UNFINISHED")
+  expect desk.press("u").contains("after move 1") and desk.app.rehearsal.trick == book.twenty_one
+}
+
+test "a move with no settings is added at once" {
+  expect screen_after(book.blank, "aw").contains("1  Turn the whole packet over.")
+  expect screen_after(book.blank, "aw\r").contains("no settings")
+}
+
+test "no keys break the table, on a screen of any size" (choices: List<u8>, columns: u8, rows: u8) {
+  var desk = Desk.new(book.baby_hummer)
+  desk.session.resize((Int(columns), Int(rows)))
+  _ = desk.press("")
+  for choice in choices.first_items(40) {
+    events = desk.session.active_events()
+    desk.session.send_event(events[choice % events.size])
+    _ = desk.wait(1)
+    rehearsal = desk.app.rehearsal
+    expect rehearsal.packet() is not none or rehearsal.report.verdict is :unplayable(_)
+  }
 }

@@ -1,0 +1,73 @@
+// The boxes that open over the table.
+import extra/term_ui as ui
+import extra/tui { Style }
+import ./app { App, Draft }
+import ./deal { Deal }
+import ./keys { hints, is_typed }
+import ./move { Move }
+
+const width: ui.Length = :fixed(66)
+
+const move_menu: List<(Char, Text, Move)> = [
+  ('p', "Pick a card", :counted(:choose, :anything)),
+  ('c', "Cut the packet", :counted(:cut, :anything)),
+  ('d', "Deal into piles, and stack them", :deal(Deal { piles: 2, gather: :first_on_top })),
+  ('f', "Deal off some cards, and drop the rest on top", :counted(:count_off, :exactly(2))),
+  ('u', "Deal one down and one under", :down_under),
+  ('b', "Bury the top card", :counted(:bury, :exactly(2))),
+  ('t', "Turn the top cards over as one", :counted(:turn_top, :exactly(2))),
+  ('o', "Turn one card over", :counted(:turn_one, :exactly(1))),
+  ('e', "Turn every second card over", :turn_every_second),
+  ('w', "Turn the whole packet over", :turn_packet),
+]
+
+pub fn show(edit app: App) {
+  match app.dialog {
+    :closed => {}
+    :move_menu => choose_move(edit app)
+    :form(draft) => form(edit app, draft)
+  }
+}
+
+fn closable(edit app: App, title: Str, content: fn(edit App)) {
+  ui.dialog(title, title, width, () => ui.column(padding: (1, 0), () => {
+    content(edit app)
+    if ui.is_pressed(:escape) { app.dialog = :closed }
+  }))
+}
+
+fn choose_move(edit state: App) {
+  closable(edit state, "Add a move", (edit app) => {
+    for (letter, title, move) in move_menu {
+      hints([("{letter} ", title)])
+      if is_typed(letter) { app.begin_adding(move) }
+    }
+
+    ui.separator()
+    hints([("Esc", "never mind")])
+  })
+}
+
+fn form(edit state: App, draft: Draft) {
+  closable(edit state, if draft.is_new { "New move" } else { "Change this line" }, (edit app) => {
+    ui.text(draft.line.text(), style: Style { bold: true })
+    ui.separator()
+    for row, (field, value) in draft.line.fields() {
+      is_selected = row == draft.row
+      ui.row(() => {
+        ui.label(field.label, width: :fixed(22))
+        ui.label(if is_selected { "< {value} >" } else { "  {value}" }, style: Style {
+          reverse: is_selected,
+        })
+      })
+    }
+
+    ui.separator()
+    hints([("←→", "change"), ("↑↓", "other setting"), ("Enter", "done"), ("Esc", "never mind")])
+    if ui.is_pressed(:left) { app.nudge_field(-1) }
+    if ui.is_pressed(:right) { app.nudge_field(1) }
+    if ui.is_pressed(:up) { app.select_field(-1) }
+    if ui.is_pressed(:down) { app.select_field(1) }
+    if ui.is_pressed(:enter) { app.accept_draft() }
+  })
+}
