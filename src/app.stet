@@ -1,10 +1,12 @@
 // The state of the interface, and what the user can do to it.
+import printf
+import unicode
 import ./form { Line, Nudge }
 import ./move { Move }
 import ./rehearsal { Rehearsal }
 import ./trick { Trick }
 
-pub type Dialog = closed | move_menu | form(Draft)
+pub type Dialog = closed | move_menu | form(Draft) | book | naming(Text) | help
 
 // A line that's being set up. The trick doesn't change until it's accepted.
 pub data Draft { line: Line, is_new: Bool, row: Size = 0 }
@@ -145,4 +147,14 @@ pub fn App.shift_move(edit self, offset: Nudge) {
 
   trick.moves.swap(index, other)
   @change_to(trick, other + 1)
+}
+
+pub fn App.open(edit self, take trick: Trick) { @change_to(trick, 0) }
+
+// A blank name leaves the old one.
+pub fn App.rename(edit self, typed: Str) {
+  var trick = @rehearsal.trick
+  name = unicode.trim(typed)
+  if not name.is_empty() { trick.name = printf.replace_control_chars(name) }
+  @change_to(trick, @rehearsal.step)
 }

@@ -2,6 +2,7 @@
 import extra/term_ui as ui
 import extra/tui { Style }
 import ./app { App, Draft }
+import ./book
 import ./deal { Deal }
 import ./keys { hints, is_typed }
 import ./move { Move }
@@ -21,11 +22,30 @@ const move_menu: List<(Char, Text, Move)> = [
   ('w', "Turn the whole packet over", :turn_packet),
 ]
 
+const key_guide = [
+  ("↑ ↓", "Step through the trick"),
+  ("← →", "Try another of the spectator's choices at this step"),
+  ("Space", "Play the example, or pause it"),
+  ("r", "Play a spectator who chooses at random"),
+  ("s", "Play a spectator who spoils the trick"),
+  ("a", "Add a move below this line"),
+  ("Enter", "Change this move, the packet's size or the finale"),
+  ("x", "Remove this move"),
+  ("[ ]", "Make this move earlier, or later"),
+  ("u", "Undo the last change"),
+  ("n", "Name the trick"),
+  ("b", "Open a trick from the book, or start a new one"),
+  ("q", "Quit"),
+]
+
 pub fn show(edit app: App) {
   match app.dialog {
     :closed => {}
     :move_menu => choose_move(edit app)
     :form(draft) => form(edit app, draft)
+    :book => choose_trick(edit app)
+    :naming(_) => name_trick(edit app)
+    :help => help(edit app)
   }
 }
 
@@ -69,5 +89,43 @@ fn form(edit state: App, draft: Draft) {
     if ui.is_pressed(:up) { app.select_field(-1) }
     if ui.is_pressed(:down) { app.select_field(1) }
     if ui.is_pressed(:enter) { app.accept_draft() }
+  })
+}
+
+fn choose_trick(edit state: App) {
+  closable(edit state, "The book of tricks", (edit app) => {
+    for index, trick in book.tricks {
+      digit = Char(u8('1' + index))
+      hints([("{digit} ", "{trick.name.pad_end(40)}{trick.size} cards")])
+      if is_typed(digit) { app.open(trick) }
+    }
+
+    ui.separator()
+    hints([("Esc", "never mind")])
+  })
+}
+
+fn name_trick(edit state: App) {
+  closable(edit state, "Name the trick", (edit app) => {
+    if edit app.dialog is :naming(typed)
+        and ui.text_input("name", edit typed, app.rehearsal.trick.name) {
+      app.rename(typed)
+    }
+
+    ui.separator()
+    hints([("Enter", "done"), ("Esc", "never mind")])
+  })
+}
+
+fn help(edit state: App) {
+  closable(edit state, "Keys", (edit app) => {
+    for (key, action) in key_guide { hints([(key.pad_end(6), action)]) }
+    ui.separator()
+    ui.text(
+      "In a trick, \"they\" are your spectator. Piles are dealt one card at a time, from pile 1, and no card is turned over as it's dealt."
+    )
+    ui.separator()
+    hints([("Esc", "back to the table")])
+    if ui.is_pressed(:enter) or is_typed('?') { app.dialog = :closed }
   })
 }

@@ -22,6 +22,7 @@ pub fn show(edit app: App) {
   footer(app)
   rehearsing_keys(edit app)
   editing_keys(edit app)
+  if is_typed('?') { app.dialog = :help }
   if is_typed('q') { ui.quit() }
   if app.is_playing and ui.every("play", pace) { app.advance() }
   dialogs.show(edit app)
@@ -42,7 +43,15 @@ fn footer(app: App) {
     ])
   }
 
-  hints([("a", "add"), ("Enter", "change"), ("x", "remove"), ("u", "undo"), ("q", "quit")])
+  hints([
+    ("a", "add"),
+    ("Enter", "change"),
+    ("x", "remove"),
+    ("u", "undo"),
+    ("b", "book"),
+    ("?", "help"),
+    ("q", "quit"),
+  ])
 }
 
 fn rehearsing_keys(edit app: App) {
@@ -60,4 +69,6 @@ fn editing_keys(edit app: App) {
   if is_typed('[') { app.shift_move(-1) }
   if is_typed(']') { app.shift_move(1) }
   if is_typed('u') { app.undo() }
+  if is_typed('n') { app.dialog = :naming("") }
+  if is_typed('b') { app.dialog = :book }
 }

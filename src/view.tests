@@ -150,6 +150,26 @@ test "a move with no settings is added at once" {
   expect screen_after(book.blank, "aw\r").contains("no settings")
 }
 
+test "each trick in the book opens by its number, and undo goes back" {
+  index = each(0..book.tricks.size)
+  mine = Trick { ..book.blank, name: "Mine" }
+  var desk = Desk.new(mine)
+  expect desk.press("b{index + 1}").contains(book.tricks[index].name)
+  expect desk.app.rehearsal.trick == book.tricks[index] and desk.app.dialog is :closed
+  _ = desk.press("u")
+  expect desk.app.rehearsal.trick == mine
+}
+
+test "a name may have any letters in it, and a blank one changes nothing" {
+  expect screen_after(book.blank, "n  Zoë's quick six \r").starts_with(" Zoë's quick six  ")
+  expect screen_after(book.blank, "n  \r").starts_with(" My New Trick")
+}
+
+test "the help fits on the screen" {
+  screen = screen_after(book.blank, "?")
+  expect screen.contains("Step through the trick") and screen.contains("back to the table")
+}
+
 test "no keys break the table, on a screen of any size" (choices: List<u8>, columns: u8, rows: u8) {
   var desk = Desk.new(book.baby_hummer)
   desk.session.resize((Int(columns), Int(rows)))
