@@ -1,12 +1,13 @@
 // The state of the interface, and what the user can do to it.
 import printf
 import unicode
+import ./book
 import ./form { Line, Nudge }
 import ./move { Move }
 import ./rehearsal { Rehearsal }
 import ./trick { Trick }
 
-pub type Dialog = closed | move_menu | form(Draft) | book | naming(Text) | help
+pub type Dialog = closed | move_menu | form(Draft) | book | naming(Text) | help | cue_card | leaving
 
 // A line that's being set up. The trick doesn't change until it's accepted.
 pub data Draft { line: Line, is_new: Bool, row: Size = 0 }
@@ -20,6 +21,8 @@ pub data App {
   is_playing: Bool = false,
   // A reply to the last key, such as why it did nothing.
   notice: Text = "",
+  // Whether to print the cue card once the screen has closed.
+  wants_cue_card: Bool = false,
 }
 
 pub fn App.new(take trick: Trick) -> App { App { rehearsal: Rehearsal.new(trick) } }
@@ -158,3 +161,6 @@ pub fn App.rename(edit self, typed: Str) {
   if not name.is_empty() { trick.name = printf.replace_control_chars(name) }
   @change_to(trick, @rehearsal.step)
 }
+
+// Whether the trick would be lost by leaving, since it isn't one of the book's.
+pub fn App.has_own_trick(self) -> Bool { not book.tricks.has(@rehearsal.trick) }

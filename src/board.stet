@@ -75,7 +75,7 @@ fn narration(rehearsal: Rehearsal, packet: Packet) {
 
   if rehearsal.move_index() is some(index) {
     before = trick.replay(rehearsal.example[..index]) else panic("the move after it was played")
-    return ui.text(words.event(trick.moves[index], rehearsal.example[index], before))
+    return ui.text(words.event(trick.moves[index], rehearsal.example[index], before.layout))
   }
 
   if rehearsal.report.verdict is :unplayable(_) { return ui.text("The finale can't be shown yet.") }
@@ -85,7 +85,7 @@ fn narration(rehearsal: Rehearsal, packet: Packet) {
       text: if works { "Ta-da! " } else { "Spoiled! " },
       style: Style { bold: true, color: if works { :green } else { :red } },
     },
-    Run { text: words.outcome(trick.finale, packet) },
+    Run { text: words.outcome(trick.finale, packet.layout) },
   ])
 }
 

@@ -3,11 +3,12 @@ import extra/term_ui as ui
 import extra/tui { Style }
 import ./app { App, Draft }
 import ./book
+import ./cue_card
 import ./deal { Deal }
 import ./keys { hints, is_typed }
 import ./move { Move }
 
-const width: ui.Length = :fixed(66)
+const width: ui.Length = :fixed(cue_card.width + 6)
 
 const move_menu: List<(Char, Text, Move)> = [
   ('p', "Pick a card", :counted(:choose, :anything)),
@@ -35,6 +36,7 @@ const key_guide = [
   ("u", "Undo the last change"),
   ("n", "Name the trick"),
   ("b", "Open a trick from the book, or start a new one"),
+  ("p", "See the cue card, and print it"),
   ("q", "Quit"),
 ]
 
@@ -46,6 +48,8 @@ pub fn show(edit app: App) {
     :book => choose_trick(edit app)
     :naming(_) => name_trick(edit app)
     :help => help(edit app)
+    :cue_card => preview(edit app)
+    :leaving => confirm_leaving(edit app)
   }
 }
 
@@ -128,4 +132,28 @@ fn help(edit state: App) {
     hints([("Esc", "back to the table")])
     if ui.is_pressed(:enter) or is_typed('?') { app.dialog = :closed }
   })
+}
+
+// The keys come first, where a card that's too long for the screen can't hide them.
+fn preview(edit state: App) {
+  closable(edit state, "Cue card", (edit app) => {
+    hints([("Enter", "print it and quit"), ("PgDn", "see more"), ("Esc", "back to the table")])
+    for line in cue_card.lines(app.rehearsal) { ui.label(line) }
+    if ui.is_pressed(:enter) or is_typed('p') { print_and_quit(edit app) }
+  })
+}
+
+fn confirm_leaving(edit state: App) {
+  closable(edit state, "Quit?", (edit app) => {
+    ui.text("Your trick isn't saved. Its cue card is the way to keep it.")
+    ui.separator()
+    hints([("p", "print it and quit"), ("y", "just quit"), ("Esc", "stay")])
+    if is_typed('p') { print_and_quit(edit app) }
+    if is_typed('y') { ui.quit() }
+  })
+}
+
+fn print_and_quit(edit app: App) {
+  app.wants_cue_card = true
+  ui.quit()
 }

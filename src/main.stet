@@ -8,6 +8,7 @@ import terminal
 import extra/term_ui as ui
 import ./app { App }
 import ./book
+import ./cue_card
 import ./view
 
 // Invent self-working card tricks, and see whether a spectator can spoil them.
@@ -16,11 +17,17 @@ data Options is cli.Cli {}
 // How long the program has to finish after a signal such as SIGTERM.
 const time_to_stop = 5s
 
-// Takes over the terminal, runs the view until it ends, and then puts the terminal back.
+// Every command is a single key, so the terminal keeps the mouse, and Esc never begins an Alt key.
+const options = ui.Options { uses_mouse: false, uses_alt: false }
+
+// Takes over the terminal, runs the view until it ends, and then puts the terminal back. Standard
+// output is left for the cue card, so that it can be piped to a printer.
 fn run_on_screen(edit app: App) -> ui.Ending {
-  (ending, received) = terminal.full_screen(time_to_stop, screen => with ScreenIo = screen.io() {
-    ui.run(edit app, (edit draft, edit provider) => with ui.View = edit provider {
-      view.show(edit draft)
+  (ending, received) = terminal.take_over_output(() => {
+    terminal.full_screen(time_to_stop, screen => with ScreenIo = screen.io() {
+      ui.run(edit app, options, (edit draft, edit provider) => with ui.View = edit provider {
+        view.show(edit draft)
+      })
     })
   })
 
@@ -34,6 +41,12 @@ fn main() -> u8 {
   var app = App.new(book.nine_cards)
   ending = run_on_screen(edit app) catch e {
     return io.report(1, "cardtricks: can't use the terminal: {e}")
+  }
+
+  if app.wants_cue_card {
+    io.write_stdout(cue_card.lines(app.rehearsal).join("\n") + "\n") catch e {
+      return io.report(1, "cardtricks: can't print the cue card: {e}")
+    }
   }
 
   match ending {

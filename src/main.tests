@@ -35,3 +35,22 @@ test "it says so if there's no terminal" {
   Terminal.attached = false
   expect main() == 1 and Log.lines.any(line => line.contains("can't use the terminal"))
 }
+
+fn printed_after(keys: Str) -> Text {
+  run_as_written()
+  Stdin.after(1s, keys)
+  expect main() == 0 and Terminal.mode is :normal
+
+  // This sequence leaves the terminal's alternate screen.
+  (_, after) = Stdout.out.utf8_lossy().cut_text("\x1b[?1049l")
+  after else panic("the screen wasn't closed")
+}
+
+test "the cue card is printed once the screen has closed" {
+  expect printed_after("b2p\r").contains("The Twenty-One Card Trick\n")
+}
+
+test "quitting with a trick of one's own offers its cue card" {
+  (keys, is_printed) = each(("awqp", true), ("awqy", false), ("awq\x1buq", false))
+  expect printed_after(keys).contains("1  Turn the whole packet over.\n") == is_printed
+}

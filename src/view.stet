@@ -23,7 +23,11 @@ pub fn show(edit app: App) {
   rehearsing_keys(edit app)
   editing_keys(edit app)
   if is_typed('?') { app.dialog = :help }
-  if is_typed('q') { ui.quit() }
+  if is_typed('p') { app.dialog = :cue_card }
+  if is_typed('q') {
+    if app.has_own_trick() { app.dialog = :leaving } else { ui.quit() }
+  }
+
   if app.is_playing and ui.every("play", pace) { app.advance() }
   dialogs.show(edit app)
 }
@@ -49,6 +53,7 @@ fn footer(app: App) {
     ("x", "remove"),
     ("u", "undo"),
     ("b", "book"),
+    ("p", "cue card"),
     ("?", "help"),
     ("q", "quit"),
   ])

@@ -56,7 +56,7 @@ test "a step shows the example's chosen card, among the places where it could be
 
 test "the finale is shown, and the verdict" {
   screen = screen_after(book.baby_hummer, end)
-  expect screen.contains("Ta-da! Their card, the 4♦, is the only one face")
+  expect screen.contains("Ta-da! Their card is the only one face")
   expect screen.contains("CERTAIN  It works in all 27 ways")
 }
 
@@ -85,7 +85,7 @@ test "s plays out a spoiler, which ends in a finale that fails" {
   expect desk.press(down.repeat(2) + left.repeat(3) + end).contains("Ta-da!")
   expect desk.press(each("s", "S")).contains("at the start")
   expect desk.wait(1).contains("They choose the 1st card.")
-  expect desk.wait(4).contains("Spoiled! Their card, the A♠, is 9th from the top.")
+  expect desk.wait(4).contains("Spoiled! Their card is 9th from the top.")
   expect not desk.app.is_playing
 }
 

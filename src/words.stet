@@ -1,9 +1,8 @@
 // Says what a trick does and how it turned out, for the screen and the cue card.
-import ./cards
 import ./checker { Verdict }
 import ./deal { Deal }
 import ./move { Action, Amount, Move }
-import ./packet { Packet }
+import ./packet { Layout }
 import ./trick { Finale, Flaw, Trick }
 
 pub fn ordinal(number: Int) -> Text {
@@ -95,8 +94,8 @@ pub fn promise(finale: Finale) -> Text {
   }
 }
 
-// What happens when that move is made on the packet with that choice.
-pub fn event(move: Move, choice: Int, before: Packet) -> Text {
+// What happens when that move is made with that choice.
+pub fn event(move: Move, choice: Int, before: Layout) -> Text {
   match move {
     :counted(_, :exactly(_)) | :down_under | :turn_packet | :turn_every_second => instruction(move)
     :counted(action, _) => match action {
@@ -108,29 +107,25 @@ pub fn event(move: Move, choice: Int, before: Packet) -> Text {
       :bury => "They put the top card {ordinal(choice)}."
     }
     :deal(dealing) => {
-      stack = dealing.stack(choice, before.layout.chosen_at).map(pile => "{pile + 1}")
+      stack = dealing.stack(choice, before.chosen_at).map(pile => "{pile + 1}")
       "The piles are stacked {stack.join(", ")} from the top."
     }
   }
 }
 
 // What the audience sees at the finale.
-pub fn outcome(finale: Finale, packet: Packet) -> Text {
-  layout = packet.layout
+pub fn outcome(finale: Finale, layout: Layout) -> Text {
   if finale is :face_up(_) {
     return "{layout.faces_up.count(is_up => is_up).with_noun("card is", "cards are")} face up."
   }
 
-  (some(place), some(card)) =
-    (layout.chosen_at, packet.chosen_card()) else return "No card was chosen."
-
-  theirs = "Their card, the {cards.name(card)},"
-  if finale is :chosen_at(_) { return "{theirs} is {ordinal(place + 1)} from the top." }
+  place = layout.chosen_at else return "No card was chosen."
+  if finale is :chosen_at(_) { return "Their card is {ordinal(place + 1)} from the top." }
 
   alike = layout.faces_up.count(is_up => is_up == layout.faces_up[place]) - 1
   facing = if layout.faces_up[place] { "face up" } else { "face down" }
-  if alike == 0 { return "{theirs} is the only one {facing}." }
-  "{theirs} is {facing}, like {alike.with_noun("other", "others")}."
+  if alike == 0 { return "Their card is the only one {facing}." }
+  "Their card is {facing}, like {alike.with_noun("other", "others")}."
 }
 
 // Lists the marked places, as in "at 2, 5 to 8".

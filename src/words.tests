@@ -19,14 +19,15 @@ test "a flaw says which part lacks what" {
 
 test "an outcome tells what the cards show, whatever was promised" {
   packet = book.baby_hummer.replay([4, 1]) else panic("it can be played")
-  expect outcome(:chosen_at(1), packet) == "Their card, the 4♦, is 3rd from the top."
-  expect outcome(:odd_one_out, packet) == "Their card, the 4♦, is face down, like 3 others."
-  expect outcome(:face_up(2), packet) == "0 cards are face up."
+  expect outcome(:chosen_at(1), packet.layout) == "Their card is 3rd from the top."
+  expect outcome(:odd_one_out, packet.layout) == "Their card is face down, like 3 others."
+  expect outcome(:face_up(2), packet.layout) == "0 cards are face up."
 }
 
 test "a deal tells how the piles were stacked" {
   packet = book.twenty_one.replay([4]) else panic("it can be played")
-  expect event(book.twenty_one.moves[1], 1, packet) == "The piles are stacked 2, 1, 3 from the top."
+  expect event(book.twenty_one.moves[1], 1, packet.layout)
+    == "The piles are stacked 2, 1, 3 from the top."
 }
 
 test "neighboring places are listed together" {
