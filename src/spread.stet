@@ -25,8 +25,11 @@ pub fn show(packet: Packet, possible: List<Bool>?) {
   ui.with_size(height: :fit, (columns, _) => {
     size = packet.cards.size
     scale: Scale = if size * Scale.large.columns <= columns + 1 { :large } else { :small }
-    per_band = max((columns + 1) / scale.columns, 1)
-    ui.canvas(height: :fixed(size.ceil_div(per_band) * scale.rows), (edit frame) => {
+
+    // A packet that's too wide is split into bands of about the same length.
+    bands = size.ceil_div(max((columns + 1) / scale.columns, 1))
+    per_band = size.ceil_div(bands)
+    ui.canvas(height: :fixed(bands * scale.rows), (edit frame) => {
       for place in 0..size {
         corner = (place % per_band * scale.columns, place / per_band * scale.rows)
         is_possible = possible is some(marks) and marks[place]

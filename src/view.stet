@@ -33,6 +33,11 @@ pub fn show(edit app: App) {
 }
 
 fn footer(app: App) {
+  // These keys don't work under a dialog. Their rows are kept, so that the table doesn't move.
+  if app.dialog is not :closed {
+    return ui.column(height: :fixed(2), () => {})
+  }
+
   if not app.notice.is_empty() {
     ui.text(app.notice, style: Style { bold: true, reverse: true })
   } else if app.is_playing {

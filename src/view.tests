@@ -48,6 +48,10 @@ test "every card of a whole deck is on the screen, with the verdict" {
   expect screen.contains("CAN BE SPOILED") and screen.contains("They choose any card")
 }
 
+test "a packet that's too wide is split evenly" {
+  expect screen_after(book.twenty_one, "").contains("│ 12  13  14  15  16  17  18  19  20  21    ")
+}
+
 test "a step shows the example's chosen card, among the places where it could be" {
   screen = screen_after(book.nine_cards, down.repeat(3))
   expect screen.contains("│                     ▲     ▲     ★    ")
@@ -163,6 +167,11 @@ test "each trick in the book opens by its number, and undo goes back" {
 test "a name may have any letters in it, and a blank one changes nothing" {
   expect screen_after(book.blank, "n  Zoë's quick six \r").starts_with(" Zoë's quick six  ")
   expect screen_after(book.blank, "n  \r").starts_with(" My New Trick")
+}
+
+test "the table's keys aren't offered under a dialog" {
+  expect screen_after(book.blank, "").contains("u undo")
+  expect not screen_after(book.blank, "a").contains("u undo")
 }
 
 test "the help fits on the screen" {
