@@ -93,7 +93,8 @@ pub fn down_under_sources(size: PacketSize) -> List<Int> {
 }
 
 test "the spectator's choices are all the orders of the piles, once each" {
-  (piles, orders) = each((2, 2), (3, 6), (4, 24), (5, 120), (6, 720), (7, 5040), (8, 40320))
+  (piles, orders) =
+    each((2, 2), (3, 6), (4, 24), (5, 120), (6, 720), (7, 5040), (8, 40320), (9, 362880))
   deal = Deal { piles, gather: :any_order }
   stacks = List.filled_by(deal.choice_count(), index => deal.stack(index + 1, none))
   expect stacks.size == orders and Set.of(stacks).size == orders

@@ -1,16 +1,22 @@
 // Types into the built program, PROGRAM, on a terminal of its own, and checks what it draws.
 //
-// Keep this to starting, a key or two and quitting. Test whole screens with a ui.Session.
+// It takes a whole deck through a few hundred thousand choices, then past the limit, and prints the
+// cue card.
 import exec
 import net
 import settings
 import tasks
 import extra/tui
 
+const right = "\x1b[C"
+const left = "\x1b[D"
+const down = "\x1b[B"
+const end = "\x1b[F"
+
 // Plays the program's output on `screen`, which is a terminal emulator, until that shows `text`.
 fn wait_for(terminal: net.Conn, edit screen: tui.Pane, text: Str) {
   while not screen.frame(0).text().contains(text) {
-    output = tasks.limit_waits(10s, () => terminal.next()) catch _ { none }
+    output = tasks.limit_waits(60s, () => terminal.next()) catch _ { none }
     _ = screen.push(output else panic("it didn't show {text}, but {screen.frame(0).text()}"))
   }
 }
@@ -30,9 +36,29 @@ fn main() {
   terminal = Exec.stream(child, :input) else panic("it has no terminal")
   var screen = tui.Pane.new(80, 24, 0)
   wait_for(terminal, edit screen, "CERTAIN")
-  terminal.add("q".bytes)
+
+  // A new trick with 52 cards, of which the spectator chooses any.
+  terminal.add("b7\r{right.repeat(44)}\r".bytes)
+  wait_for(terminal, edit screen, "52 ways")
+
+  // Seven piles in any order make 52 times 5,040 choices. The finale promises no cards face up.
+  terminal.add("{end}ad{right.repeat(5)}{down}{right}{right}\r".bytes)
+  terminal.add("{end}\r{left}{down}{left.repeat(26)}\r".bytes)
+  wait_for(terminal, edit screen, "It works in all 262,080 ways")
+
+  // A second such deal is too many.
+  terminal.add("ad{right.repeat(5)}{down}{right}{right}\r".bytes)
+  wait_for(terminal, edit screen, "UNCHECKED")
+  terminal.add("p".bytes)
+  wait_for(terminal, edit screen, "print it and quit")
+  terminal.add("\r".bytes)
 
   // Read to the end, since it can't end while the terminal's buffer is full.
-  while tasks.limit_waits(10s, () => terminal.next()) is not none {}
+  var rest = List<u8>()
+  while tasks.limit_waits(60s, () => terminal.next()) is some(output) { rest.extend(output) }
+  if not rest.contains("Finale  Exactly 0 cards are face up.\r\n") {
+    panic("it printed no cue card")
+  }
+
   if not exec.wait_for_end(child) is :exited(0) { panic("it didn't end cleanly") }
 }
