@@ -19,8 +19,8 @@ table verdict_color(verdict: Verdict) -> Color {
 // Returns the step that's selected once the list has had its keys.
 pub fn show(rehearsal: Rehearsal) -> Size {
   ui.row(gap: 2, padding: (1, 0), style: Style { reverse: true }, () => {
-    ui.label(rehearsal.trick.name, style: Style { reverse: true, bold: true }, width: :fill)
-    ui.label("Card Trick Rehearsal Table", style: Style { reverse: true })
+    ui.label(rehearsal.trick.name, style: bold, width: :fill)
+    ui.label("Card Trick Rehearsal Table")
   })
 
   var step = rehearsal.step

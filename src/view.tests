@@ -38,6 +38,12 @@ fn screen_after(trick: Trick, typed: Str) -> Text {
   desk.press(typed)
 }
 
+test "the title is one unbroken bar" {
+  var app = App.new(book.blank), session = ui.Session.new((80, 24))
+  frame = session.render((edit provider) => with ui.View = edit provider { show(edit app) })
+  expect frame.runs()[0].all(run => run.style.reverse)
+}
+
 test "a few cards are drawn large" {
   expect screen_after(book.nine_cards, "").contains("│A♠ │ │2♥ │ │3♣ │")
 }
