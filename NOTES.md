@@ -12,3 +12,15 @@
 4. A spoiling example really fails when it's replayed.
 5. The places marked for the chosen card are all the places where it could be, and no others.
 6. The verdict on the screen and on the cue card is about the trick as it stands now.
+
+## Other rules
+- A packet has 2 to 52 cards and starts face down. A deal has 2 to 10 piles.
+- Piles are dealt one card at a time from pile 1, without turning any over, so each pile is reversed. They may be uneven. Dealing off and the down-under deal also lay each card on top of the last.
+- "Cut anywhere" moves at least one card and leaves at least one. A spectator's other free choices run from 1 to the size of the packet.
+- Choosing a card is a move like any other. A later choice replaces an earlier one.
+- A finale promises one of three things: where the chosen card is, that it alone faces its way, or how many cards are face up.
+- A trick is unfinished if a move or the finale needs more cards than there are, or a chosen card before there is one. It can be stepped through up to there.
+- Past the limit on choices, the example still plays, but no other places are marked and no spoiler is looked for.
+- After an edit, the example's spectator takes the middle choice at each move.
+- Quitting with a trick that isn't in the book first offers its cue card. Ctrl-C quits without asking.
+- A cue card carries its verdict, and a spoiling example if there is one.
