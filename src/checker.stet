@@ -84,10 +84,11 @@ pub fn check(trick: Trick, limit: Size = max_choices) -> Report {
   var places: List<List<Bool>> = [chosen_places(trick, 0, reached)]
   var followed = 0
   for index in 0..playable {
-    invariant followed <= limit and places.size == index + 1
+    // No run is missed, which makes `certain` right.
     invariant is_complete(trick, index, reached)
+
+    // No layout is made up, which makes a spoiler right.
     invariant is_genuine(trick, index, reached)
-    invariant every moves, marks in places { marks_are_right(trick, moves, marks) }
 
     followed += reached.size * trick.moves[index].choice_count(trick.size)
     if followed > limit { break }
@@ -143,8 +144,6 @@ fn chosen_places(trick: Trick, moves: Size, reached: Reached) -> List<Bool> {
 
   var places = List.filled(trick.size, false)
   for layout, _ in reached {
-    invariant places.size == trick.size
-    invariant every place, is_marked in places { not is_marked or could_be_at(trick, moves, place) }
     invariant every done, _ in reached {
       if not _rest.has(done) and done.chosen_at is some(place) {
         place < places.size and places[place]

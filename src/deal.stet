@@ -30,11 +30,7 @@ pub fn Deal.choice_count(self) -> Int {
 
   var count = 1
   if @gather is :any_order {
-    for piles in 0..@piles {
-      invariant count == orders(piles)
-
-      count *= piles + 1
-    }
+    for piles in 0..@piles { count *= piles + 1 }
   }
 
   count

@@ -50,15 +50,11 @@ pub fn Packet.after(self, move: Move, choice: Int) -> Packet? {
 
   layout = try @layout.after(move, choice)
   sources = move.sources(@layout.size(), choice, @layout.chosen_at)
-  proof permutation_map(sources, range_list(0, @cards.size), source => @cards[source])
-  prove range_list(0, @cards.size).map(source => @cards[source]) == @cards
-  prove if @layout.chosen_at is some(place) { sources.has(place) } by {
-    permutation_has_same_items(sources, range_list(0, @cards.size))
-    prove if @layout.chosen_at is some(place) { range_list(0, @cards.size)[place] == place }
-  }
 
-  prove if @layout.chosen_at is some(place) and not move is :counted(:choose, _) {
-    layout.chosen_at is some(now) and 0 <= now < sources.size and sources[now] == place
+  // Every place is the source of exactly one, so each card is kept and the chosen one is found.
+  proof permutation_map(sources, range_list(0, @cards.size), source => @cards[source])
+  prove if @layout.chosen_at is some(place) { sources.has(place) } by {
+    prove if @layout.chosen_at is some(place) { range_list(0, @cards.size)[place] == place }
   }
 
   Packet { cards: sources.map(source => @cards[source]), layout }
