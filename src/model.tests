@@ -4,9 +4,10 @@ import ./book
 import ./checker
 import ./deal { Deal, Gather }
 import ./move { Action, Amount, Limits, Move }
+import ./packet { Packet }
 import ./trick { Finale, Trick }
 
-data Held { name: Int, is_up: Bool = false, is_chosen: Bool = false }
+pub data Held { name: Int, is_up: Bool = false, is_chosen: Bool = false }
 
 fn turned(card: Held) -> Held { Held { ..card, is_up: not card.is_up } }
 
@@ -103,13 +104,17 @@ fn can_show(cards: [Held], finale: Finale) -> Bool {
   }
 }
 
-fn real_packet(trick: Trick, run: [Int]) -> List<Held> {
-  packet = trick.replay(run) else panic("the run can't be played")
-  List.filled_by(trick.size, place => Held {
+// A real packet in the model's terms.
+pub fn held(packet: Packet) -> List<Held> {
+  List.filled_by(packet.cards.size, place => Held {
     name: packet.cards[place],
     is_up: packet.layout.faces_up[place],
     is_chosen: packet.layout.chosen_at == place,
   })
+}
+
+fn real_packet(trick: Trick, run: [Int]) -> List<Held> {
+  held(trick.replay(run) else panic("the run can't be played"))
 }
 
 fn expect_agreement(trick: Trick) {
