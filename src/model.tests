@@ -11,7 +11,7 @@ pub data Held { name: Int, is_up: Bool = false, is_chosen: Bool = false }
 
 fn turned(card: Held) -> Held { Held { ..card, is_up: not card.is_up } }
 
-fn with_number(cards: [Held], action: Action, number: Int) -> List<Held> {
+pub fn with_number(cards: [Held], action: Action, number: Int) -> List<Held> {
   var hand = copy cards, pile = List<Held>()
   match action {
     :choose => for place in 0..hand.size { hand[place].is_chosen = place + 1 == number }
@@ -35,10 +35,15 @@ fn every_stacking(piles: [List<Held>]) -> List<List<Held>> {
   stacks
 }
 
+pub fn in_piles(cards: [Held], count: Size) -> List<List<Held>> {
+  var piles = List.filled(count, List<Held>())
+  for index, card in cards { piles[index % count].insert(0, card) }
+  piles
+}
+
 fn dealt(cards: [Held], dealing: Deal) -> List<List<Held>> {
   if cards.size < dealing.piles { return [] }
-  var piles = List.filled(dealing.piles, List<Held>())
-  for index, card in cards { piles[index % dealing.piles].insert(0, card) }
+  var piles = in_piles(cards, dealing.piles)
   match dealing.gather {
     :first_on_top => {}
     :last_on_top => piles.reverse()
@@ -53,7 +58,7 @@ fn dealt(cards: [Held], dealing: Deal) -> List<List<Held>> {
 }
 
 // Every packet that the move could leave. There are none if it can't be made.
-fn outcomes(cards: [Held], move: Move) -> List<List<Held>> {
+pub fn outcomes(cards: [Held], move: Move) -> List<List<Held>> {
   match move {
     :counted(action, amount) => {
       (least, most) = match amount {
@@ -85,7 +90,7 @@ fn outcomes(cards: [Held], move: Move) -> List<List<Held>> {
   }
 }
 
-fn is_success(cards: [Held], finale: Finale) -> Bool {
+pub fn is_success(cards: [Held], finale: Finale) -> Bool {
   match finale {
     :chosen_at(number) => cards[number - 1].is_chosen
     :odd_one_out => cards.any(theirs => {
@@ -146,7 +151,7 @@ fn expect_agreement(trick: Trick) {
 }
 
 // The moves whose numbers are at most `most`.
-fn moves_up_to(most: Int) -> List<Move> {
+pub fn moves_up_to(most: Int) -> List<Move> {
   var moves: List<Move> = [:down_under, :turn_packet, :turn_every_second]
   var amounts: List<Amount> = [:anything]
   for count in 1..=most {
@@ -160,7 +165,7 @@ fn moves_up_to(most: Int) -> List<Move> {
     for amount in amounts { moves.push(:counted(action, amount)) }
   }
 
-  for piles in 2..=most {
+  for piles in 2..=min(most, 10) {
     var gathers: List<Gather> = [:first_on_top, :last_on_top, :any_order]
     for level in 1..=piles { gathers.push(:chosen_pile_at(level)) }
     for gather in gathers { moves.push(:deal(Deal { piles, gather })) }
