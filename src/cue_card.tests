@@ -1,5 +1,10 @@
 import ./book
 import ./deal { Deal }
+import ./model { Held }
+import ./performer
+import ./samples { Sample }
+import ./move
+import ./checker
 
 fn card_of(trick: Trick) -> Text { lines(Rehearsal.new(trick)).join("\n") }
 
@@ -41,4 +46,81 @@ test "an unchecked trick says so, and long lines wrap" {
   card = card_of(trick)
   expect card.contains("UNCHECKED") and not card.contains("CERTAIN")
   expect card.lines().all(line => line.size <= width) and card.count("Very") == 20
+}
+
+test "a spoiler gives the spectator's order of the piles" {
+  shuffle: move.Move = :deal(Deal { piles: 3, gather: :any_order })
+  moves: List<move.Move> = [:counted(:choose, :exactly(7)), shuffle]
+  expect card_of(Trick { ..book.blank, moves }).contains("""
+    For example:
+         2  The piles are stacked 2, 1, 3 from the top.
+    Finale  Their card is 4th from the top.
+    """)
+}
+
+// The labeled lines of part of a card, in order. One that was wrapped is joined up again.
+fn entries(part: Str) -> Map<Text, Text> {
+  var found = Map<Text, Text>(), label = ""
+  for line in part.lines() {
+    if not line[..6].is_blank() {
+      label = line[..6].trim()
+      expect not found.has(label)
+    }
+
+    edit text = found.get_or_insert(label, "")
+    text = "{text} {line[8..]}".trim()
+  }
+
+  found
+}
+
+// Has a member read the card, and play any spoiler on it by hand.
+fn expect_card_to_be_true(trick: Trick) {
+  card = card_of(trick)
+  [_, title, body, _] = card.split_text("=".repeat(width)) else panic("it has three rules")
+  [top, bottom] = body.split_text("-".repeat(width) + "\n") else panic("it has two parts")
+  steps = entries(top.trim_chars("\n"))
+  numbers = List.filled_by(trick.moves.size, index => "{index + 1}")
+  expect title.trim() == trick.name and steps.keys() == ["Start"] + numbers + ["Finale"]
+  expect steps["Start"] == "Hold {trick.size} cards face down."
+  expect numbers.map(number => performer.move_meant_by(steps[number])) == trick.moves
+  expect performer.finale_meant_by(steps["Finale"]) == trick.finale
+
+  verdict = checker.check(trick).verdict
+  (_, example) = bottom.cut_text("For example:\n")
+  expect bottom.starts_with(performer.word_for(verdict) + ". ")
+  expect (example is not none) == (verdict is :spoiled(_))
+
+  // A move that the example leaves out has to be one with nothing to choose.
+  story = entries(example else return)
+  var hand = List.filled_by(trick.size, name => Held { name })
+  for number in numbers {
+    hand = performer.carried_out(hand, story.get(number) else steps[number])
+  }
+
+  expect not model.is_success(hand, trick.finale)
+  expect performer.is_true_of(hand, story["Finale"])
+}
+
+test "a card gives its trick and verdict, and its spoiler fails when played by hand" (
+  sample: Sample,
+) {
+  for trick in sample.tricks() { expect_card_to_be_true(trick) }
+}
+
+test "that holds for each small move, between a choice and a deal" {
+  for index in 0..model.small_moves.size {
+    for trick in Sample { size: 7, is_chosen: true, picks: [u16(index)], number: 2 }.tricks() {
+      expect_card_to_be_true(Trick { ..trick, moves: trick.moves + book.nine_cards.moves[1..3] })
+    }
+  }
+}
+
+test "that holds for the book, and for a card whose lines wrap" {
+  for trick in book.tricks { expect_card_to_be_true(trick) }
+
+  long: move.Move = :counted(:count_off, :between(move.Limits { least: 10, most: 20 }))
+  trick = Trick { ..book.twenty_one, moves: book.twenty_one.moves + List.filled(9, long) }
+  expect card_of(trick).contains("\n        top.\n")
+  expect_card_to_be_true(trick)
 }

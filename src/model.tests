@@ -174,7 +174,7 @@ pub fn moves_up_to(most: Int) -> List<Move> {
   moves
 }
 
-const small_moves: List<Move> = moves_up_to(4)
+pub const small_moves: List<Move> = moves_up_to(4)
 
 type SmallSize = Int where 2 <= it <= 7
 type SmallNumber = Int where 1 <= it <= 4

@@ -1,5 +1,6 @@
 // A member who has only the toy's words to go on, and does what they say with the model's cards.
 // Each sentence is written out again here with its meaning, so don't share these with words.stet.
+import ./checker { Verdict }
 import ./deal { Deal }
 import ./model { Held }
 import ./move { Limits, Move }
@@ -140,4 +141,11 @@ pub fn is_true_of(cards: [Held], sentence: Str) -> Bool {
     "No card was chosen." => is_up is none
     else => panic("what does this mean? {sentence}")
   }
+}
+
+pub table word_for(verdict: Verdict) -> Text {
+  :certain       => "CERTAIN"
+  :spoiled(_)    => "CAN BE SPOILED"
+  :unchecked     => "UNCHECKED"
+  :unplayable(_) => "UNFINISHED"
 }
