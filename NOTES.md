@@ -16,6 +16,7 @@
 ## Other rules
 - A packet has 2 to 52 cards and starts face down. A deal has 2 to 10 piles.
 - Piles are dealt one card at a time from pile 1, without turning any over, so each pile is reversed. They may be uneven. Dealing off and the down-under deal also lay each card on top of the last.
+- When their card's pile is put in its place, the other piles stay in order, first on top. The cue card says so if there are two or more of them.
 - "Cut anywhere" moves at least one card and leaves at least one. A spectator's other free choices run from 1 to the size of the packet.
 - Choosing a card is a move like any other. A later choice replaces an earlier one.
 - A finale promises one of three things: where the chosen card is, that it alone faces its way, or how many cards are face up.

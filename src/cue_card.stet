@@ -1,6 +1,7 @@
 // The card that a magician performs from. It's plain text, for any printer.
 import unicode
 import unicode/wrapping
+import ./move { Move }
 import ./packet { Layout }
 import ./rehearsal { Rehearsal }
 import ./trick { Trick }
@@ -18,11 +19,17 @@ pub fn lines(rehearsal: Rehearsal) -> List<Text> {
   card.append(entry("Start", words.start(trick.size)))
   for index, move in trick.moves { card.append(entry("{index + 1}", words.instruction(move))) }
   card.append(entry("Finale", words.promise(trick.finale)))
+  if trick.moves.any(leaves_piles_to_order) { card.append(entry("Note", words.other_piles)) }
   card.push("-".repeat(width))
   card.append(paragraph("", "{words.headline(verdict)}. {words.explanation(trick, verdict)}"))
   if verdict is :spoiled(run) { card.append(spoiler(trick, run)) }
   card.push("=".repeat(width))
   card
+}
+
+// Such a move's instruction places one pile, and doesn't say how the others go.
+fn leaves_piles_to_order(move: Move) -> Bool {
+  move is :deal(dealing) and dealing.gather is :chosen_pile_at(_) and dealing.piles > 2
 }
 
 // Only the moves that leave something to the spectator are listed.

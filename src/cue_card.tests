@@ -58,6 +58,19 @@ test "a spoiler gives the spectator's order of the piles" {
     """)
 }
 
+// With the other two piles the other way round, their card would be 4th.
+test "a card says how to stack the other piles, since a certain trick can depend on it" {
+  moves: List<move.Move> = [:counted(:choose, :exactly(2)), book.nine_cards.moves[2]]
+  expect card_of(Trick { ..book.nine_cards, size: 7, moves }).contains("""
+         2  Deal 3 piles. Put their card's pile in the middle.
+    Finale  Their card is 5th from the top.
+      Note  When you place their card's pile, keep the other piles
+            in order, first on top.
+    --------------------------------------------------------------
+    CERTAIN.
+    """)
+}
+
 // The labeled lines of part of a card, in order. One that was wrapped is joined up again.
 fn entries(part: Str) -> Map<Text, Text> {
   var found = Map<Text, Text>(), label = ""
@@ -81,10 +94,14 @@ fn expect_card_to_be_true(trick: Trick) {
   [top, bottom] = body.split_text("-".repeat(width) + "\n") else panic("it has two parts")
   steps = entries(top.trim_chars("\n"))
   numbers = List.filled_by(trick.moves.size, index => "{index + 1}")
-  expect title.trim() == trick.name and steps.keys() == ["Start"] + numbers + ["Finale"]
+  expect title.trim() == trick.name
+  expect steps.keys().filter(label => label != "Note") == ["Start"] + numbers + ["Finale"]
   expect steps["Start"] == "Hold {trick.size} cards face down."
   expect numbers.map(number => performer.move_meant_by(steps[number])) == trick.moves
   expect performer.finale_meant_by(steps["Finale"]) == trick.finale
+  expect steps.has("Note") == trick.moves.any(move => {
+    move is :deal(Deal { piles: 3..=10, gather: :chosen_pile_at(_) })
+  })
 
   verdict = checker.check(trick).verdict
   (_, example) = bottom.cut_text("For example:\n")

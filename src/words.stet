@@ -85,6 +85,9 @@ fn dealt(dealing: Deal) -> Text {
   "Deal {dealing.piles} piles. {stacking}"
 }
 
+pub const other_piles =
+  "When you place their card's pile, keep the other piles in order, first on top."
+
 pub fn promise(finale: Finale) -> Text {
   match finale {
     :chosen_at(1) => "Their card is on top."
