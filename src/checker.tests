@@ -50,3 +50,22 @@ test "the book's puzzle can be spoiled, and can be mended" {
   moves = book.nearly.moves + book.nearly.moves[3..]
   expect check(Trick { ..book.nearly, moves }).verdict is :certain
 }
+
+test "a flaw is reported even if there are too many choices before it" {
+  report = check(Trick { ..book.twenty_one, finale: :chosen_at(22) }, limit: 21)
+  expect report.verdict is :unplayable(Flaw { moves_before: 4, .. }) and report.places.size == 2
+}
+
+// With no card chosen or turned there's only one layout, so the deals' choices just add up.
+test "500,000 choices are followed, and one more is too many" {
+  set_time_limit(120s)
+
+  // 362,880 + 3 × 40,320 + 3 × 5,040 + 720 + 2 × 120 + 3 × 24 + 6 + 2
+  pile_counts = [9, 8, 8, 8, 7, 7, 7, 6, 5, 5, 4, 4, 4, 3, 2]
+  deals = pile_counts.map(piles => Move.deal(Deal { piles, gather: :any_order }))
+  trick = Trick { name: "", size: 9, moves: deals, finale: :face_up(0) }
+  expect check(trick).verdict is :certain
+
+  // The extra move comes first, and the last deal's two choices then pass the limit.
+  expect check(Trick { ..trick, moves: [Move.down_under] + deals }).verdict is :unchecked
+}
