@@ -4,7 +4,10 @@
 // That's why ten free cuts of a deck take thousands of steps, and not 51 to the power of 10.
 import ./move { Move }
 import ./packet { Layout }
-import ./trick { Flaw, Trick, is_run, layout_after }
+import ./trick {
+  Flaw, Trick, is_finished, is_first_flaw, is_run, is_sound_before, layout_after, layout_has_chosen,
+  no_flaw_is_missed,
+}
 
 // How many choices are followed in one trick. It keeps the wait after an edit to about a second.
 pub const max_choices = 500_000
@@ -61,6 +64,9 @@ pub spec fn marks_are_right(trick: Trick, moves: Int, marks: [Bool]) -> Bool {
 }
 
 pub fn check(trick: Trick, limit: Size = max_choices) -> Report {
+  claim never panics
+  claim terminates
+
   // In a certain trick, whatever the spectator chooses can be played, and the finale works.
   claim if result.verdict is :certain {
     every run: List<Int> {
@@ -71,6 +77,10 @@ pub fn check(trick: Trick, limit: Size = max_choices) -> Report {
   }
 
   claim if result.verdict is :spoiled(run) { spoils(trick, run) }
+
+  // A trick is unfinished just when something is lacking, and the first such thing is named.
+  claim (result.verdict is :unplayable(_)) == not is_finished(trick)
+  claim if result.verdict is :unplayable(flaw) { is_first_flaw(trick, flaw) }
 
   // A place is marked if the chosen card could be there, and only then.
   claim every moves, marks in result.places { marks_are_right(trick, moves, marks) }
@@ -90,6 +100,10 @@ pub fn check(trick: Trick, limit: Size = max_choices) -> Report {
     // No layout is made up, which makes a spoiler right.
     invariant is_genuine(trick, index, reached)
 
+    invariant 0 <= followed <= limit
+
+    prove reached.size < 1 << 32
+    prove 1 <= trick.moves[index].choice_count(trick.size) <= 3_628_800
     followed += reached.size * trick.moves[index].choice_count(trick.size)
     if followed > limit { break }
 
@@ -110,7 +124,9 @@ spec fn leads_into(layout: Layout, move: Move, first: Int, end: Int, next: Reach
 fn follow(trick: Trick, index: Size, reached: Reached) -> Reached {
   require index < trick.moves.size
   proved require is_complete(trick, index, reached), is_genuine(trick, index, reached)
+  proved require is_sound_before(trick, index + 1)
 
+  claim never panics
   claim is_complete(trick, index + 1, result)
   claim is_genuine(trick, index + 1, result)
 
@@ -129,6 +145,7 @@ fn follow(trick: Trick, index: Size, reached: Reached) -> Reached {
       invariant every known, _ in before { next.has(known) }
       invariant leads_into(layout, move, first, choice, next)
 
+      proof no_flaw_is_missed(trick, run, choice)
       left = layout.after(move, choice) else panic("a move with no flaw can be made")
       if not next.has(left) { next[left] = run + [choice] }
     }
@@ -140,6 +157,7 @@ fn follow(trick: Trick, index: Size, reached: Reached) -> Reached {
 fn chosen_places(trick: Trick, moves: Size, reached: Reached) -> List<Bool> {
   proved require is_complete(trick, moves, reached), is_genuine(trick, moves, reached)
 
+  claim never panics
   claim marks_are_right(trick, moves, result)
 
   var places = List.filled(trick.size, false)
@@ -150,6 +168,7 @@ fn chosen_places(trick: Trick, moves: Size, reached: Reached) -> List<Bool> {
       }
     }
 
+    proof layout_has_chosen(trick, reached[layout])
     if layout.chosen_at is some(place) { places[place] = true }
   }
 

@@ -27,6 +27,7 @@ pub spec fn orders(piles: Int) -> Int {
 
 pub fn Deal.choice_count(self) -> Int {
   claim result == if @gather is :any_order { orders(@piles) } else { 1 }
+  claim result <= 3_628_800 by { cases @piles }
 
   var count = 1
   if @gather is :any_order {
@@ -38,6 +39,10 @@ pub fn Deal.choice_count(self) -> Int {
 
 // The piles as they're stacked, from the top down. Choices count from 1, and piles from 0.
 pub fn Deal.stack(self, choice: Int, chosen_at: Int?) -> List<Int> {
+  // Each pile is stacked once.
+  claim is_permutation(result, range_list(0, @piles))
+  claim every pile in result { 0 <= pile < @piles }
+
   var piles = List.filled_by(@piles, pile => pile)
   match @gather {
     :first_on_top => {}
@@ -65,7 +70,10 @@ pub fn Deal.sources(self, size: PacketSize, choice: Int, chosen_at: Int?) -> Lis
   claim is_permutation(result, range_list(0, size))
 
   var levels = List.filled(@piles, 0)
-  for level, pile in @stack(choice, chosen_at) { levels[pile] = level }
+  for level, pile in @stack(choice, chosen_at) {
+    prove 0 <= pile < levels.size
+    levels[pile] = level
+  }
 
   var places = List.filled_by(size, place => place)
   places.sort_by_int(place => levels[place % @piles] * size - place)

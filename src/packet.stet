@@ -17,11 +17,26 @@ pub fn Layout.size(self) -> PacketSize { @faces_up.size }
 
 // Returns none if the move can't be made with that choice.
 pub fn Layout.after(self, move: Move, choice: Int) -> Layout? {
+  claim never panics
+  claim terminates
+  claim (result is not none)
+    == (move.allows(@size(), choice) and not (move.needs_chosen_card() and @chosen_at is none))
+
+  // There's a chosen card once one has been chosen, and it's never lost track of.
+  claim if result is some(next) {
+    next.faces_up.size == @faces_up.size
+      and (next.chosen_at is not none) == (@chosen_at is not none or move is :counted(:choose, _))
+  }
+
   if not move.allows(@size(), choice) { return none }
   if move.needs_chosen_card() and @chosen_at is none { return none }
 
   sources = move.sources(@size(), choice, @chosen_at)
   chosen_source: Int? = if move is :counted(:choose, _) { choice - 1 } else { @chosen_at }
+  prove if chosen_source is some(place) { sources.has(place) } by {
+    prove if chosen_source is some(place) { range_list(0, @faces_up.size)[place] == place }
+  }
+
   Layout {
     faces_up: sources.map(source => @faces_up[source] != move.turns(choice, source)),
     chosen_at: if chosen_source is some(source) { sources.find(source) } else { none },

@@ -36,11 +36,59 @@ pub data Trick { name: Text, size: PacketSize, moves: List<Move>, finale: Finale
 pub data Flaw { moves_before: Size, lack: Lack }
 pub type Lack = cards(needed: Int) | chosen_card
 
+// Whether one of the trick's first moves has a card chosen.
+pub spec fn has_chosen_by(trick: Trick, moves: Int) -> Bool {
+  any index, move in trick.moves { index < moves and move is :counted(:choose, _) }
+}
+
+// Whether the move at that index lacks this, or the finale if the index is just past the moves. The
+// claims use this, and not the code's `cards_needed` and `needs_chosen_card`.
+pub spec fn lacks(trick: Trick, index: Int, lack: Lack) -> Bool {
+  match lack {
+    :cards(needed) => needed > trick.size and match trick.moves.get(index) {
+      some(:counted(_, :exactly(count))) => needed == count
+      some(:counted(_, :between(limits))) => needed == limits.most
+      some(:deal(dealing)) => needed == dealing.piles
+      some(_) => false
+      none => match trick.finale {
+        :chosen_at(number) => needed == number
+        :face_up(count) => needed == count
+        :odd_one_out => false
+      }
+    }
+    :chosen_card => not has_chosen_by(trick, index) and match trick.moves.get(index) {
+      some(move) => move is :deal(dealing) and dealing.gather is :chosen_pile_at(_)
+      none => trick.finale is not :face_up(_)
+    }
+  }
+}
+
+// Nothing is lacking before that index.
+pub spec fn is_sound_before(trick: Trick, end: Int) -> Bool {
+  every index in 0..end {
+    every lack: Lack { not lacks(trick, index, lack) }
+  }
+}
+
+// No move lacks anything, and nor does the finale.
+pub spec fn is_finished(trick: Trick) -> Bool { is_sound_before(trick, trick.moves.size + 1) }
+
+pub spec fn is_first_flaw(trick: Trick, flaw: Flaw) -> Bool {
+  flaw.moves_before <= trick.moves.size
+    and lacks(trick, flaw.moves_before, flaw.lack)
+    and is_sound_before(trick, flaw.moves_before)
+}
+
 pub fn Trick.first_flaw(self) -> Flaw? {
+  claim (result is none) == is_finished(self)
   claim if result is some(flaw) { flaw.moves_before <= @moves.size }
+  claim if result is some(flaw) { is_first_flaw(self, flaw) }
 
   var has_chosen = false
   for index, move in @moves {
+    invariant has_chosen == has_chosen_by(self, index)
+    invariant is_sound_before(self, index)
+
     if move.cards_needed() > @size {
       return Flaw { moves_before: index, lack: :cards(move.cards_needed()) }
     }
@@ -97,4 +145,40 @@ pub fn Trick.replay(self, run: [Int]) -> Packet? {
   }
 
   packet
+}
+
+// A trick is never held up for nothing: whatever the spectator has chosen, a move that lacks
+// something can't be made, and a finale that lacks something can't work.
+pub proof fn a_flaw_is_real(trick: Trick, run: [Int], lack: Lack) {
+  require is_run(trick, run), lacks(trick, run.size, lack)
+
+  claim every choice: Int { layout_after(trick, run + [choice]) is none }
+  claim if run.size == trick.moves.size and layout_after(trick, run) is some(layout) {
+    not trick.finale.works(layout)
+  }
+
+  layout_has_chosen(trick, run)
+}
+
+// A move that lacks nothing can be made, whatever the spectator has chosen and chooses now.
+pub proof fn no_flaw_is_missed(trick: Trick, run: [Int], choice: Int) {
+  require run.size < trick.moves.size, is_sound_before(trick, run.size + 1)
+  require move.offers(trick.moves[run.size], trick.size, choice)
+
+  claim if layout_after(trick, run) is some(layout) {
+    layout.after(trick.moves[run.size], choice) is not none
+  }
+
+  layout_has_chosen(trick, run)
+  prove not lacks(trick, run.size, :chosen_card)
+  prove not lacks(trick, run.size, :cards(trick.moves[run.size].cards_needed()))
+}
+
+pub proof fn layout_has_chosen(trick: Trick, run: [Int]) {
+  claim if layout_after(trick, run) is some(layout) {
+    layout.faces_up.size == trick.size
+      and (layout.chosen_at is not none) == has_chosen_by(trick, run.size)
+  }
+
+  if run.size > 0 { layout_has_chosen(trick, run[..run.size - 1]) }
 }
