@@ -2,6 +2,7 @@
 //
 // Runs that reach the same layout have the same future, so only one of them is followed further.
 // That's why ten free cuts of a deck take thousands of steps, and not 51 to the power of 10.
+import ./counting { choices_to_follow, layouts_after }
 import ./move { Move }
 import ./packet { Layout }
 import ./trick {
@@ -82,9 +83,19 @@ pub fn check(trick: Trick, limit: Size = max_choices) -> Report {
   claim (result.verdict is :unplayable(_)) == not is_finished(trick)
   claim if result.verdict is :unplayable(flaw) { is_first_flaw(trick, flaw) }
 
+  // Any other trick is unchecked just when it has too many choices.
+  claim (result.verdict is :unchecked)
+    == (is_finished(trick) and choices_to_follow(trick, trick.moves.size) > limit)
+
   // A place is marked if the chosen card could be there, and only then.
   claim every moves, marks in result.places { marks_are_right(trick, moves, marks) }
   claim if result.verdict is :certain | :spoiled(_) { result.places.size == trick.moves.size + 1 }
+
+  // Places are given for each step up to the first flaw or the limit, and for no others.
+  claim every moves in 0..=trick.moves.size {
+    (moves < result.places.size)
+      == (is_sound_before(trick, moves) and choices_to_follow(trick, moves) <= limit)
+  }
 
   flaw = trick.first_flaw()
   playable = flaw?.moves_before else trick.moves.size
@@ -101,7 +112,11 @@ pub fn check(trick: Trick, limit: Size = max_choices) -> Report {
     invariant is_genuine(trick, index, reached)
 
     invariant 0 <= followed <= limit
+    invariant places.size == index + 1
+    invariant followed == choices_to_follow(trick, index)
 
+    proof each_layout_is_counted(trick, index, reached)
+    proof counting.count_only_grows(trick, index + 1, trick.moves.size)
     prove reached.size < 1 << 32
     prove 1 <= trick.moves[index].choice_count(trick.size) <= 3_628_800
     followed += reached.size * trick.moves[index].choice_count(trick.size)
@@ -114,6 +129,25 @@ pub fn check(trick: Trick, limit: Size = max_choices) -> Report {
   if flaw is some(found) { return Report { verdict: :unplayable(found), places } }
   if followed > limit { return Report { verdict: :unchecked, places } }
   Report { verdict: judge(trick, reached), places }
+}
+
+proof fn each_layout_is_counted(trick: Trick, moves: Int, reached: Reached) {
+  require 0 <= moves <= trick.moves.size
+  require is_complete(trick, moves, reached), is_genuine(trick, moves, reached)
+
+  claim reached.size == layouts_after(trick, moves).size()
+
+  counted = layouts_after(trick, moves).keys()
+  prove every layout, run in reached { counted.has(layout) } by {
+    counting.every_run_is_counted(trick, run)
+  }
+
+  prove every layout in counted { reached.has(layout) } by {
+    counting.only_runs_are_counted(trick, moves, layout)
+  }
+
+  pigeonhole(reached.keys(), layout => layout, counted)
+  pigeonhole(counted, layout => layout, reached.keys())
 }
 
 spec fn leads_into(layout: Layout, move: Move, first: Int, end: Int, next: Reached) -> Bool {

@@ -37,8 +37,18 @@ pub fn Deal.choice_count(self) -> Int {
   count
 }
 
+// Whether that's enough to tell how the piles are stacked.
+fn Deal.can_stack(self, choice: Int, chosen_at: Int?) -> Bool {
+  choice >= 1 and (@gather is not :chosen_pile_at(_) or (chosen_at is some(place) and place >= 0))
+}
+
 // The piles as they're stacked, from the top down. Choices count from 1, and piles from 0.
 pub fn Deal.stack(self, choice: Int, chosen_at: Int?) -> List<Int> {
+  require @can_stack(choice, chosen_at)
+
+  claim never panics
+  claim terminates
+
   // Each pile is stacked once.
   claim is_permutation(result, range_list(0, @piles))
   claim every pile in result { 0 <= pile < @piles }
@@ -67,6 +77,10 @@ pub fn Deal.stack(self, choice: Int, chosen_at: Int?) -> List<Int> {
 
 // For each place after the piles are stacked, the place that its card comes from.
 pub fn Deal.sources(self, size: PacketSize, choice: Int, chosen_at: Int?) -> List<Int> {
+  require @can_stack(choice, chosen_at)
+
+  claim never panics
+  claim terminates
   claim is_permutation(result, range_list(0, size))
 
   var levels = List.filled(@piles, 0)

@@ -2,9 +2,10 @@
 // has been stepped through.
 import ./cards
 import ./checker { Report, spoils }
+import ./counting { choices_to_follow }
 import ./move { Move }
 import ./packet { Packet }
-import ./trick { Trick, is_run }
+import ./trick { Trick, is_finished, is_run }
 
 // Step 0 is the start, step n is just after move n, and the last step is the finale.
 pub type Rehearsal {
@@ -16,6 +17,9 @@ pub type Rehearsal {
   // The verdict is never out of date.
   claim @report == checker.check(@trick)
   claim if @report.verdict is :spoiled(run) { spoils(@trick, run) }
+  // The limit is written out as NOTES.md gives it, so that the checker's can't drift.
+  claim (@report.verdict is :unchecked)
+    == (is_finished(@trick) and choices_to_follow(@trick, @trick.moves.size) > 500_000)
   claim @example.size == @trick.moves.size and is_run(@trick, @example)
   claim @step <= @trick.moves.size + 1
 
