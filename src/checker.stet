@@ -7,7 +7,7 @@ import ./move { Move }
 import ./packet { Layout }
 import ./trick {
   Flaw, Trick, is_finished, is_first_flaw, is_run, is_sound_before, layout_after, layout_has_chosen,
-  no_flaw_is_missed,
+  no_flaw_is_missed, ways,
 }
 
 // How many choices are followed in one trick. It keeps the wait after an edit to about a second.
@@ -86,6 +86,13 @@ pub fn check(trick: Trick, limit: Size = max_choices) -> Report {
   // Any other trick is unchecked just when it has too many choices.
   claim (result.verdict is :unchecked)
     == (is_finished(trick) and choices_to_follow(trick, trick.moves.size) > limit)
+
+  // However the choices are counted, a trick with few ways to go is never left unchecked.
+  claim if trick.moves.size * ways(trick, trick.moves.size) <= limit {
+    result.verdict is not :unchecked
+  } by {
+    counting.no_more_than_each_run_alone(trick, trick.moves.size)
+  }
 
   // A place is marked if the chosen card could be there, and only then.
   claim every moves, marks in result.places { marks_are_right(trick, moves, marks) }

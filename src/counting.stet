@@ -1,7 +1,7 @@
 // What "too many choices" means. Only claims use this.
 import ./move { Move, offers }
 import ./packet { Layout }
-import ./trick { Trick, is_run, layout_after }
+import ./trick { Trick, is_run, layout_after, ways }
 
 // What the move can leave from that layout, with the choices from `first` to `last`.
 pub spec fn left_by(layout: Layout, move: Move, first: Size, last: Size) -> SpecSet<Layout> {
@@ -11,6 +11,7 @@ pub spec fn left_by(layout: Layout, move: Move, first: Size, last: Size) -> Spec
     }
   }
 
+  claim result.size() <= max(last - first + 1, 0)
   decreases last
 
   if last < first { return SpecSet<Layout>() }
@@ -125,4 +126,31 @@ pub proof fn only_runs_are_counted(trick: Trick, moves: Int, next: Layout) {
       }
     }
   }
+}
+
+// Following runs together never costs more than following each of them from start to finish would.
+pub proof fn no_more_than_each_run_alone(trick: Trick, moves: Int) {
+  require 0 <= moves <= trick.moves.size
+
+  claim layouts_after(trick, moves).size() <= ways(trick, moves)
+  claim choices_to_follow(trick, moves) <= moves * ways(trick, moves)
+
+  if moves > 0 {
+    no_more_than_each_run_alone(trick, moves - 1)
+    move = trick.moves[moves - 1]
+    (first, last) = move.choice_range(trick.size)
+    before = layouts_after(trick, moves - 1).keys()
+    few_are_left(before, move, first, last)
+    prove layouts_after(trick, moves).size() <= before.size * (last - first + 1)
+    prove before.size * (last - first + 1) <= ways(trick, moves)
+    prove ways(trick, moves - 1) <= ways(trick, moves)
+    prove (moves - 1) * ways(trick, moves - 1) <= (moves - 1) * ways(trick, moves)
+  }
+}
+
+proof fn few_are_left(before: [Layout], move: Move, first: Size, last: Size) {
+  require first <= last
+
+  claim before.flat_map(layout => left_by(layout, move, first, last).keys()).size
+    <= before.size * (last - first + 1)
 }

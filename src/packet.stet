@@ -63,6 +63,11 @@ pub fn Packet.after(self, move: Move, choice: Int) -> Packet? {
     next.chosen_card() == @chosen_card()
   }
 
+  // Choosing the nth card makes that one the chosen card.
+  claim if result is some(next) and move is :counted(:choose, _) {
+    next.chosen_card() == @cards.get(choice - 1)
+  }
+
   layout = try @layout.after(move, choice)
   sources = move.sources(@layout.size(), choice, @layout.chosen_at)
 

@@ -13,6 +13,14 @@ pub type Finale =
   | face_up(FaceUpCount)  // Exactly this many cards are face up.
 
 pub fn Finale.works(self, layout: Layout) -> Bool {
+  // Their card is the odd one out just when every other card faces the other way.
+  claim if self is :odd_one_out {
+    result
+      == (layout.chosen_at is some(place) and every other, is_up in layout.faces_up {
+        other == place or is_up != layout.faces_up[place]
+      })
+  }
+
   match self {
     :chosen_at(number) => layout.chosen_at == number - 1
     :odd_one_out => layout.chosen_at is some(place)
@@ -111,10 +119,36 @@ pub fn Trick.first_flaw(self) -> Flaw? {
   none
 }
 
+// How many ways the trick's first moves can go.
+pub spec fn ways(trick: Trick, moves: Int) -> Int {
+  claim result >= 1
+
+  if moves <= 0 { return 1 }
+  move = trick.moves.get(moves - 1) else return ways(trick, moves - 1)
+  ways(trick, moves - 1) * move.choice_count(trick.size)
+}
+
+pub proof fn ways_only_grow(trick: Trick, few: Int, many: Int) {
+  require few <= many
+
+  claim ways(trick, few) <= ways(trick, many)
+}
+
 // How many ways the whole trick can go, or none if that's too many for an Int.
 pub fn Trick.run_count(self) -> Int? {
+  claim match result {
+    some(count) => count == ways(self, @moves.size)
+    none => ways(self, @moves.size) > Int.max_value()
+  }
+
   var count = 1
-  for move in @moves { count = try count.checked_mul(move.choice_count(@size)) }
+  for index, move in @moves {
+    invariant count == ways(self, index)
+
+    proof ways_only_grow(self, index + 1, @moves.size)
+    count = try count.checked_mul(move.choice_count(@size))
+  }
+
   count
 }
 
