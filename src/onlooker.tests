@@ -67,3 +67,20 @@ fn card_below(grid: [List<Cell>], row: Int, column: Int) -> Seen {
 fn three_cells(cells: [Cell], middle: Int) -> Text {
   cells[middle - 1..middle + 2].map(cell => cell.text).join("")
 }
+
+// The rows inside the panel whose title begins so, without its border.
+fn panel(frame: Frame, title: Str) -> List<Text> {
+  (_, rest) = frame.text().cut_text("╭ {title}")
+  (inside, _) = (rest else panic("there's no such panel")).cut_text("\n╰")
+  inside.lines()[1..].map(row => row.replace("│", " ").replace("┃", " ").words().list().join(" "))
+}
+
+// The sentence above the cards.
+pub fn narration_on(frame: Frame) -> Text { panel(frame, "One example")[0] }
+
+// The words below the cards, however many rows they take.
+pub fn legend_on(frame: Frame) -> Text {
+  rows = panel(frame, "One example")
+  first = rows.find_where(row => row.starts_with("★ their") or row.starts_with("No card"))
+  rows[(first else panic("there's no legend"))..].join(" ")
+}

@@ -1,9 +1,15 @@
 // A Session runs the view with no terminal.
 import ./book
 import ./cards
+import ./checker
 import ./deal { Deal }
+import ./model { Held }
 import ./move { Move }
+import ./onlooker
+import ./performer
+import ./samples { Sample }
 import ./trick { Trick }
+import ./words
 
 const down = "\x1b[B"
 const right = "\x1b[C"
@@ -17,11 +23,15 @@ fn Desk.new(trick: Trick) -> Desk {
   Desk { app: App.new(trick), session: ui.Session.new((80, 24)) }
 }
 
+fn Desk.frame(edit self) -> tui.Frame {
+  edit app = @app
+  @session.render((edit provider) => with ui.View = edit provider { show(edit app) })
+}
+
 // Types the keys, and returns the text on the screen.
 fn Desk.press(edit self, typed: Str) -> Text {
   @session.send_keys(typed, uses_alt: false)
-  edit app = @app
-  @session.render((edit provider) => with ui.View = edit provider { show(edit app) }).text()
+  @frame().text()
 }
 
 fn Desk.wait(edit self, steps: Int) -> Text {
@@ -196,4 +206,80 @@ test "no keys break the table, on a screen of any size" (choices: List<u8>, colu
     rehearsal = desk.app.rehearsal
     expect rehearsal.packet() is not none or rehearsal.report.verdict is :unplayable(_)
   }
+}
+
+// Expects the marks and the legend to give the checker's places for this many moves.
+fn expect_places(frame: tui.Frame, trick: Trick, moves: Int) {
+  seen = onlooker.cards_on(frame)
+  possible = checker.check(trick).places[moves]
+  expect seen.map(one => one.is_marked or one.card.is_chosen) == possible
+
+  legend = onlooker.legend_on(frame)
+  theirs = seen.first_where(one => one.card.is_chosen) else {
+    expect legend == "No card has been chosen."
+    return
+  }
+
+  expect legend
+    == "★ their card, the {cards.name(theirs.card.name)} ▲ it could be {words.places(possible)}"
+}
+
+// Goes from the start to the finale, or to a flaw, by `next_step`. A member does what each step
+// tells of with their own cards, which have to match the screen's. Returns whether it worked.
+fn follow_by_hand(edit desk: Desk, next_step: fn(edit Desk)) -> Bool? {
+  trick = desk.app.rehearsal.trick
+  flaw = trick.first_flaw()
+  var hand = List.filled_by(trick.size, name => Held { name })
+  for moves in 0..=(flaw?.moves_before else trick.moves.size) {
+    frame = desk.frame()
+    if moves > 0 {
+      hand = performer.carried_out(hand, onlooker.narration_on(frame))
+    }
+
+    expect frame.text().contains(if moves == 0 { "at the start," } else { "after move {moves}," })
+    expect onlooker.cards_on(frame).map(one => one.card) == hand
+    expect_places(frame, trick, moves)
+    next_step(edit desk)
+  }
+
+  frame = desk.frame()
+  narration = onlooker.narration_on(frame)
+  if flaw is not none {
+    expect narration.contains("can't be")
+    return none
+  }
+
+  works = model.is_success(hand, trick.finale)
+  (cheer, outcome) = narration.cut_text("! ")
+  expect cheer == if works { "Ta-da" } else { "Spoiled" }
+  expect performer.is_true_of(hand, outcome else panic("it has no outcome"))
+  expect onlooker.cards_on(frame).map(one => one.card) == hand
+  expect_places(frame, trick, trick.moves.size)
+  works
+}
+
+fn expect_screen_to_be_true(trick: Trick, other_choices: Size) {
+  verdict = checker.check(trick).verdict
+  var desk = Desk.new(trick)
+  works = follow_by_hand(edit desk, (edit stepping) => {
+    _ = stepping.press(down + right.repeat(other_choices))
+  })
+
+  if verdict is :certain { expect works == true }
+  if verdict is :spoiled(_) {
+    _ = desk.press("s")
+    expect follow_by_hand(edit desk, (edit playing) => { _ = playing.wait(1) }) == false
+  }
+}
+
+test "an example and a spoiler go on the screen as they do by hand" (
+  sample: Sample,
+  other_choices: samples.Number,
+) {
+  for trick in sample.tricks() { expect_screen_to_be_true(trick, other_choices - 1) }
+}
+
+test "that holds for the book's tricks, and for their moves on a whole deck" {
+  trick = each(book.tricks)
+  expect_screen_to_be_true(Trick { ..trick, size: each(trick.size, 52) }, 1)
 }
