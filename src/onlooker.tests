@@ -84,3 +84,7 @@ pub fn legend_on(frame: Frame) -> Text {
   first = rows.find_where(row => row.starts_with("★ their") or row.starts_with("No card"))
   rows[(first else panic("there's no legend"))..].join(" ")
 }
+
+pub fn moves_on(frame: Frame) -> List<Text> {
+  panel(frame, "Moves").filter(row => not row.is_empty())
+}

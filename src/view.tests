@@ -2,6 +2,7 @@
 import ./book
 import ./cards
 import ./checker
+import ./cue_card
 import ./deal { Deal }
 import ./model { Held }
 import ./move { Move }
@@ -10,7 +11,9 @@ import ./performer
 import ./samples { Sample }
 import ./trick { Trick }
 import ./words
+import ./rehearsal
 
+const up = "\x1b[A"
 const down = "\x1b[B"
 const right = "\x1b[C"
 const left = "\x1b[D"
@@ -282,4 +285,164 @@ test "an example and a spoiler go on the screen as they do by hand" (
 test "that holds for the book's tricks, and for their moves on a whole deck" {
   trick = each(book.tricks)
   expect_screen_to_be_true(Trick { ..trick, size: each(trick.size, 52) }, 1)
+}
+
+// What each key of the menu adds, if its settings are left alone.
+const additions: List<(Text, Move)> = [
+  ("p\r", :counted(:choose, :anything)),
+  ("c\r", :counted(:cut, :anything)),
+  ("d\r", :deal(Deal { piles: 2, gather: :first_on_top })),
+  ("f\r", :counted(:count_off, :exactly(2))),
+  ("u", :down_under),
+  ("b\r", :counted(:bury, :exactly(2))),
+  ("t\r", :counted(:turn_top, :exactly(2))),
+  ("o\r", :counted(:turn_one, :exactly(1))),
+  ("e", :turn_every_second),
+  ("w", :turn_packet),
+]
+
+type Edit = go_up | go_down | add(u8) | remove | earlier | later | shrink | open(u8) | undo
+type Edits = List<Edit> where it.size <= 12
+
+// A trick on paper, with a finger on one of its lines, and the sheets that it replaced.
+data Paper { trick: Trick, line: Int = 0, past: List<(Trick, Int)> = [] }
+
+// Makes the edit, and returns the keys that make it on the screen.
+fn Paper.apply(edit self, change: Edit) -> Text {
+  var trick = @trick, line = @line
+  last = trick.moves.size
+  keys: Text = match change {
+    :go_up => {
+      line = max(line - 1, 0)
+      up
+    }
+    :go_down => {
+      line = min(line + 1, last + 1)
+      down
+    }
+    :add(pick) => {
+      (typed, move) = additions[pick % additions.size]
+      line = min(line + 1, last + 1)
+      trick.moves.insert(line - 1, move)
+      "a{typed}"
+    }
+    :remove => {
+      if 1 <= line <= last { trick.moves.remove(line - 1) }
+      "x"
+    }
+    :earlier => {
+      if 2 <= line <= last {
+        trick.moves.swap(line - 1, line - 2)
+        line -= 1
+      }
+
+      "["
+    }
+    :later => {
+      if 1 <= line < last {
+        trick.moves.swap(line - 1, line)
+        line += 1
+      }
+
+      "]"
+    }
+    :shrink => {
+      keys = "{up.repeat(line)}\r{left}\r"
+      (trick.size, line, @line) = (max(trick.size - 1, 2), 0, 0)
+      keys
+    }
+    :open(pick) => {
+      (trick, line) = (book.tricks[pick % book.tricks.size], 0)
+      "b{pick % book.tricks.size + 1}"
+    }
+    :undo => {
+      if @past.pop() is some(sheet) { (@trick, @line) = sheet }
+      return "u"
+    }
+  }
+
+  if trick != @trick { @past.push((@trick, @line)) }
+  (@trick, @line) = (trick, line)
+  keys
+}
+
+fn listing(trick: Trick) -> List<Text> {
+  var rows: List<Text> = ["Start {words.start(trick.size)}"]
+  for index, move in trick.moves {
+    ways = move.choice_count(trick.size)
+    rows.push("{index + 1} {words.instruction(move)}" + if ways > 1 { " {ways} ways" } else { "" })
+  }
+
+  rows + ["Finale {words.promise(trick.finale)}"]
+}
+
+fn expect_edits_to_show(edits: [Edit]) {
+  var desk = Desk.new(book.spelling), paper = Paper { trick: book.spelling }
+  desk.session.resize((80, 60))
+  for change in edits {
+    screen = desk.press(paper.apply(change))
+    trick = paper.trick
+    expect desk.app.rehearsal.trick == trick and desk.app.rehearsal.step == paper.line
+    expect onlooker.moves_on(desk.frame()) == listing(trick)
+
+    verdict = checker.check(trick).verdict
+    expect screen.contains("\n {performer.word_for(verdict)}  {words.explanation(trick, verdict)}")
+
+    preview = desk.press("p")
+    for line in cue_card.lines(rehearsal.Rehearsal.new(trick)) { expect preview.contains(line) }
+    _ = desk.press(escape)
+  }
+}
+
+test "after any edits, the moves, the verdict and the cue card are the trick's as it stands" (
+  edits: Edits,
+) {
+  expect_edits_to_show(edits)
+}
+
+test "each key of the menu adds its move, at the start, in the middle and at the finale" {
+  for pick in 0..additions.size {
+    add: Edit = :add(u8(pick))
+    expect_edits_to_show([add, :go_down, add, :later] + List.filled(4, Edit.go_down) + [add, :undo])
+  }
+}
+
+test "a move is changed where it stands, and the others are left alone" {
+  var desk = Desk.new(book.spelling), moves = copy book.spelling.moves
+  _ = desk.press(down.repeat(3) + "\r" + up + right + "\r")
+  moves[2] = :counted(:count_off, :exactly(3))
+  expect desk.app.rehearsal.trick == Trick { ..book.spelling, moves }
+}
+
+test "only a certain trick is called unspoilable, and only its verdict is green" {
+  too_many: Move = :deal(Deal { piles: 10, gather: :any_order })
+  (trick, word, color) = each(
+    (book.nine_cards, " CERTAIN ", tui.Color.green),
+    (book.nearly, " CAN BE SPOILED ", tui.Color.red),
+    (Trick { ..book.hummers_ten, moves: [too_many] }, " UNCHECKED ", tui.Color.yellow),
+    (Trick { ..book.blank, moves: [] }, " UNFINISHED ", tui.Color.yellow),
+  )
+
+  var desk = Desk.new(trick)
+  expect desk.frame().runs()[21][0].text == word and desk.frame().runs()[21][0].style.color == color
+  expect desk.press("").contains("Press s to watch") == (trick == book.nearly)
+  expect desk.press("s").contains("No spectator can spoil") == (trick == book.nine_cards)
+}
+
+test "an edit puts the example's spectator back on the middle choices" {
+  var desk = Desk.new(book.nine_cards)
+  _ = desk.press(down + right + down + left)
+  expect desk.app.rehearsal.example == [6, 3, 1, 1]
+  _ = desk.press("aw")
+  expect desk.app.rehearsal.example == [5, 4, 1, 1, 1]
+}
+
+test "a random spectator may make any choice, at each move" {
+  var app = App.new(Trick { ..book.nine_cards, size: 3 }), examples = Set<List<Int>>()
+  for _ in 0..200 {
+    app.play_random_spectator()
+    examples.add(app.rehearsal.example)
+  }
+
+  expect examples.size == 3 * 2
 }
