@@ -209,3 +209,17 @@ test "each move agrees with the model on a large packet" {
 test "the book agrees with the model" {
   for trick in book.tricks { expect_agreement(trick) }
 }
+
+// The model lists every order of the piles, which is too slow for more than five. The orders of up
+// to nine are counted in deal.stet.
+test "moves with large numbers, and deals of up to ten piles, agree with the model" {
+  size = each(10, 23, 52)
+  for move in moves_up_to(size) {
+    if move is :deal(Deal { piles: 6..=10, gather: :any_order }) { continue }
+
+    // Only a deal depends on which card was chosen.
+    amount: Amount = if move is :deal(_) { :anything } else { :exactly(size - 1) }
+    moves: List<Move> = [:counted(:choose, amount), :turn_every_second, move]
+    expect_agreement(Trick { name: "", size, moves, finale: :chosen_at(size) })
+  }
+}
