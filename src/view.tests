@@ -188,6 +188,19 @@ test "a name may have any letters in it, and a blank one changes nothing" {
   expect screen_after(book.blank, "n  \r").starts_with(" My New Trick")
 }
 
+test "a name can't put control codes on the cue card" {
+  var app = App.new(book.blank)
+  app.rename("Red\x1b[31m\x07")
+  expect not app.rehearsal.trick.name.bytes.any(byte => byte < ' ')
+}
+
+test "q asks first if anything about the trick is one's own" {
+  (keys, asks) =
+    each(("", false), ("nMine\r", true), ("\r{right}\r", true), ("{end}\r{right}\r", true))
+  var desk = Desk.new(book.nine_cards)
+  expect desk.press("{keys}q").contains("isn't saved") == asks and desk.session.has_quit() != asks
+}
+
 test "the table's keys aren't offered under a dialog" {
   expect screen_after(book.blank, "").contains("u undo")
   expect not screen_after(book.blank, "a").contains("u undo")
@@ -287,18 +300,18 @@ test "that holds for the book's tricks, and for their moves on a whole deck" {
   expect_screen_to_be_true(Trick { ..trick, size: each(trick.size, 52) }, 1)
 }
 
-// What each key of the menu adds, if its settings are left alone.
-const additions: List<(Text, Move)> = [
-  ("p\r", :counted(:choose, :anything)),
-  ("c\r", :counted(:cut, :anything)),
-  ("d\r", :deal(Deal { piles: 2, gather: :first_on_top })),
-  ("f\r", :counted(:count_off, :exactly(2))),
-  ("u", :down_under),
-  ("b\r", :counted(:bury, :exactly(2))),
-  ("t\r", :counted(:turn_top, :exactly(2))),
-  ("o\r", :counted(:turn_one, :exactly(1))),
-  ("e", :turn_every_second),
-  ("w", :turn_packet),
+// The keys that add each move of the menu with its settings left alone, and what it's called there.
+const additions: List<(Text, Text, Move)> = [
+  ("p\r", "Pick a card", :counted(:choose, :anything)),
+  ("c\r", "Cut the packet", :counted(:cut, :anything)),
+  ("d\r", "Deal into piles", :deal(Deal { piles: 2, gather: :first_on_top })),
+  ("f\r", "Deal off", :counted(:count_off, :exactly(2))),
+  ("u", "Deal one down", :down_under),
+  ("b\r", "Bury", :counted(:bury, :exactly(2))),
+  ("t\r", "Turn the top cards", :counted(:turn_top, :exactly(2))),
+  ("o\r", "Turn one card", :counted(:turn_one, :exactly(1))),
+  ("e", "Turn every second card", :turn_every_second),
+  ("w", "Turn the whole packet", :turn_packet),
 ]
 
 type Edit = go_up | go_down | add(u8) | remove | earlier | later | shrink | open(u8) | undo
@@ -321,7 +334,7 @@ fn Paper.apply(edit self, change: Edit) -> Text {
       down
     }
     :add(pick) => {
-      (typed, move) = additions[pick % additions.size]
+      (typed, _, move) = additions[pick % additions.size]
       line = min(line + 1, last + 1)
       trick.moves.insert(line - 1, move)
       "a{typed}"
@@ -401,7 +414,8 @@ test "after any edits, the moves, the verdict and the cue card are the trick's a
 }
 
 test "each key of the menu adds its move, at the start, in the middle and at the finale" {
-  for pick in 0..additions.size {
+  for pick, (keys, title, _) in additions {
+    expect screen_after(book.blank, "a").contains("{keys[..1]}  {title}")
     add: Edit = :add(u8(pick))
     expect_edits_to_show([add, :go_down, add, :later] + List.filled(4, Edit.go_down) + [add, :undo])
   }

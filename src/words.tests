@@ -103,3 +103,13 @@ test "an outcome is true of the cards, however five of them lie" {
     }
   }
 }
+
+test "a verdict promises no more than was checked" {
+  expect explanation(book.blank, :unchecked)
+    == "There are too many choices to follow. It may or may not work."
+
+  fixed = Trick { name: "", size: 3, moves: [:down_under], finale: :face_up(0) }
+  expect explained(fixed) == "It works, and leaves nothing to the spectator."
+  expect explained(Trick { ..fixed, moves: [:counted(:cut, :anything)] })
+    == "It works in all 2 ways that they can choose."
+}
