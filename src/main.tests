@@ -2,6 +2,8 @@
 import sockets { FakeSignals }
 import system { FakeEnv, FakeLog, FakeStdin, FakeStdout }
 import unix { FakeTerminal }
+import ./trick { Trick }
+import ./rehearsal
 
 with Env = FakeEnv.new(),
   Log = FakeLog.new(),
@@ -21,7 +23,7 @@ test "q quits, and the terminal is put back" {
 test "Ctrl-C isn't a success" {
   run_as_written()
   Stdin.after(1s, "\x03")
-  expect main() == 130
+  expect main() == 130 and not Stdout.out.contains("=====")
 }
 
 test "the terminal is put back after SIGTERM" {
@@ -53,4 +55,13 @@ test "the cue card is printed once the screen has closed" {
 test "quitting with a trick of one's own offers its cue card" {
   (keys, is_printed) = each(("awqp", true), ("awqy", false), ("awq\x1buq", false))
   expect printed_after(keys).contains("1  Turn the whole packet over.\n") == is_printed
+}
+
+test "the whole card is printed, for the trick as it was last edited" {
+  card = cue_card.lines(rehearsal.Rehearsal.new(Trick {
+    ..book.twenty_one,
+    moves: book.twenty_one.moves[..3],
+  }))
+
+  expect printed_after("b2\x1b[B\x1b[Bxp\r").ends_with(card.join("\n") + "\n")
 }

@@ -1,7 +1,7 @@
 // Types into the built program, PROGRAM, on a terminal of its own, and checks what it draws.
 //
 // It takes a whole deck through a few hundred thousand choices, then past the limit, and prints the
-// cue card.
+// cue card. Then it prints another with standard output piped, as to a printer.
 import exec
 import net
 import settings
@@ -21,11 +21,17 @@ fn wait_for(terminal: net.Conn, edit screen: tui.Pane, text: Str) {
   }
 }
 
-fn main() {
+fn read_to_end(stream: net.Conn) -> List<u8> {
+  var rest = List<u8>()
+  while tasks.limit_waits(60s, () => stream.next()) is some(output) { rest.extend(output) }
+  rest
+}
+
+fn start(output: exec.Stdio) -> exec.Child {
   program = settings.program("PROGRAM") else panic("PROGRAM isn't set")
   options = exec.Start {
     input: :terminal,
-    output: :terminal,
+    output,
     rows: 24,
     columns: 80,
     input_permit: exec.any_input(),
@@ -33,6 +39,11 @@ fn main() {
 
   // To pass arguments, write "{program} ARG" in place of `program`.
   :started(child) = exec.start(program, options) else panic("it didn't start")
+  child
+}
+
+fn reach_the_limit() {
+  child = start(:terminal)
   terminal = Exec.stream(child, :input) else panic("it has no terminal")
   var screen = tui.Pane.new(80, 24, 0)
   wait_for(terminal, edit screen, "CERTAIN")
@@ -54,11 +65,36 @@ fn main() {
   terminal.add("\r".bytes)
 
   // Read to the end, since it can't end while the terminal's buffer is full.
-  var rest = List<u8>()
-  while tasks.limit_waits(60s, () => terminal.next()) is some(output) { rest.extend(output) }
-  if not rest.contains("Finale  Exactly 0 cards are face up.\r\n") {
+  if not read_to_end(terminal).contains("Finale  Exactly 0 cards are face up.\r\n") {
     panic("it printed no cue card")
   }
 
   if not exec.wait_for_end(child) is :exited(0) { panic("it didn't end cleanly") }
+}
+
+// The pipe gets the card, and none of the screen.
+fn print_to_a_pipe() {
+  child = start(:pipe)
+  terminal = Exec.stream(child, :input) else panic("it has no terminal")
+  pipe = Exec.stream(child, :output) else panic("it has no pipe")
+  var screen = tui.Pane.new(80, 24, 0)
+  wait_for(terminal, edit screen, "CERTAIN")
+  terminal.add("p".bytes)
+  wait_for(terminal, edit screen, "print it and quit")
+  terminal.add("\r".bytes)
+  _ = read_to_end(terminal)
+
+  card = read_to_end(pipe).utf8_lossy()
+  rule = "=".repeat(62)
+  if not card.starts_with("{rule}\nThree Piles, Twice\n")
+      or not card.ends_with("choose.\n{rule}\n") {
+    panic("the pipe got {card}")
+  }
+
+  if not exec.wait_for_end(child) is :exited(0) { panic("it didn't end cleanly") }
+}
+
+fn main() {
+  reach_the_limit()
+  print_to_a_pipe()
 }
