@@ -124,7 +124,8 @@ pub fn check(trick: Trick, limit: Size = max_choices) -> Report {
 
     proof each_layout_is_counted(trick, index, reached)
     proof counting.count_only_grows(trick, index + 1, trick.moves.size)
-    prove reached.size < 1 << 32
+
+    // No move has more choices than ten piles have orders, so the total can't overflow.
     prove 1 <= trick.moves[index].choice_count(trick.size) <= 3_628_800
     followed += reached.size * trick.moves[index].choice_count(trick.size)
     if followed > limit { break }
@@ -138,6 +139,7 @@ pub fn check(trick: Trick, limit: Size = max_choices) -> Report {
   Report { verdict: judge(trick, reached), places }
 }
 
+// The checker's layouts are the counted ones, so there are as many.
 proof fn each_layout_is_counted(trick: Trick, moves: Int, reached: Reached) {
   require 0 <= moves <= trick.moves.size
   require is_complete(trick, moves, reached), is_genuine(trick, moves, reached)

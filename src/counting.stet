@@ -44,6 +44,7 @@ pub proof fn count_only_grows(trick: Trick, few: Int, many: Int) {
   claim choices_to_follow(trick, few) <= choices_to_follow(trick, many)
 }
 
+// The next four lemmas show that `layouts_after` has the layouts of all the runs, and no others.
 proof fn counted_after(trick: Trick, index: Int, layout: Layout, choice: Int) {
   require 0 <= index < trick.moves.size, layouts_after(trick, index).has(layout)
   require offers(trick.moves[index], trick.size, choice)
@@ -100,10 +101,7 @@ pub proof fn only_runs_are_counted(trick: Trick, moves: Int, next: Layout) {
     run.size == moves and is_run(trick, run) and layout_after(trick, run) == next
   }
 
-  if moves == 0 {
-    empty: List<Int> = []
-    prove layout_after(trick, empty) == next and is_run(trick, empty)
-  } else {
+  if moves > 0 {
     counted_before(trick, moves - 1, next)
     move = trick.moves[moves - 1]
     prove every layout: Layout {
@@ -141,10 +139,7 @@ pub proof fn no_more_than_each_run_alone(trick: Trick, moves: Int) {
     (first, last) = move.choice_range(trick.size)
     before = layouts_after(trick, moves - 1).keys()
     few_are_left(before, move, first, last)
-    prove layouts_after(trick, moves).size() <= before.size * (last - first + 1)
     prove before.size * (last - first + 1) <= ways(trick, moves)
-    prove ways(trick, moves - 1) <= ways(trick, moves)
-    prove (moves - 1) * ways(trick, moves - 1) <= (moves - 1) * ways(trick, moves)
   }
 }
 

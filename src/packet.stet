@@ -33,6 +33,8 @@ pub fn Layout.after(self, move: Move, choice: Int) -> Layout? {
 
   sources = move.sources(@size(), choice, @chosen_at)
   chosen_source: Int? = if move is :counted(:choose, _) { choice - 1 } else { @chosen_at }
+
+  // Every place is a source, so the chosen card is found.
   prove if chosen_source is some(place) { sources.has(place) } by {
     prove if chosen_source is some(place) { range_list(0, @faces_up.size)[place] == place }
   }
@@ -71,11 +73,8 @@ pub fn Packet.after(self, move: Move, choice: Int) -> Packet? {
   layout = try @layout.after(move, choice)
   sources = move.sources(@layout.size(), choice, @layout.chosen_at)
 
-  // Every place is the source of exactly one, so each card is kept and the chosen one is found.
+  // Every place is the source of exactly one, so each card is kept.
   proof permutation_map(sources, range_list(0, @cards.size), source => @cards[source])
-  prove if @layout.chosen_at is some(place) { sources.has(place) } by {
-    prove if @layout.chosen_at is some(place) { range_list(0, @cards.size)[place] == place }
-  }
 
   Packet { cards: sources.map(source => @cards[source]), layout }
 }

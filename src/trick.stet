@@ -95,6 +95,8 @@ pub fn Trick.first_flaw(self) -> Flaw? {
   var has_chosen = false
   for index, move in @moves {
     invariant has_chosen == has_chosen_by(self, index)
+
+    // No earlier move lacks anything, so a flaw that's found here is the first.
     invariant is_sound_before(self, index)
 
     if move.cards_needed() > @size {
@@ -208,6 +210,7 @@ pub proof fn no_flaw_is_missed(trick: Trick, run: [Int], choice: Int) {
   prove not lacks(trick, run.size, :cards(trick.moves[run.size].cards_needed()))
 }
 
+// A run keeps the packet's size, and has a chosen card just when one of its moves chose one.
 pub proof fn layout_has_chosen(trick: Trick, run: [Int]) {
   claim if layout_after(trick, run) is some(layout) {
     layout.faces_up.size == trick.size
