@@ -1,7 +1,7 @@
 # Notes
 
 ## Open questions
-- **How many choices are too many?** The spec gives no number. The toy follows up to 500,000 for a trick. Choices that leave the packet looking the same (the same places face up, and the chosen card in the same place) are followed on as one, so a trick with billions of ways to go can still be checked.
+- **How many choices are too many?** The spec gives no number. The toy follows up to 500,000 for a trick. Choices that leave the packet looking the same (the same places face up, and the chosen card in the same place) are followed on as one: each of a move's choices counts once for each way that the packet could look before it. So a trick with billions of ways to go can still be checked.
 - **Where is a cue card printed?** On standard output, as the program ends, so that it can go to a printer or a file.
 - **Should a trick be kept between runs?** The spec doesn't ask for that, so the toy touches no files. The cue card is a trick's only record.
 
@@ -12,6 +12,7 @@
 4. A spoiling example really fails when it's replayed.
 5. The places marked for the chosen card are all the places where it could be, and no others.
 6. The verdict on the screen and on the cue card is about the trick as it stands now.
+7. The cards and words on the screen and the cue card tell of the trick that was checked. A member who follows them by hand gets the same result.
 
 ## Other rules
 - A packet has 2 to 52 cards and starts face down. A deal has 2 to 10 piles.
@@ -20,7 +21,7 @@
 - "Cut anywhere" moves at least one card and leaves at least one. A spectator's other free choices run from 1 to the size of the packet.
 - Choosing a card is a move like any other. A later choice replaces an earlier one.
 - A finale promises one of three things: where the chosen card is, that it alone faces its way, or how many cards are face up.
-- A trick is unfinished if a move or the finale needs more cards than there are, or a chosen card before there is one. It can be stepped through up to there.
+- A trick is unfinished if a move or the finale needs more cards than there are, or a chosen card before there is one. It can be stepped through up to there. It's called unfinished even if it also has too many choices.
 - Past the limit on choices, the example still plays, but no other places are marked and no spoiler is looked for.
 - After an edit, the example's spectator takes the middle choice at each move.
 - Quitting with a trick that isn't in the book first offers its cue card. Ctrl-C quits without asking.
