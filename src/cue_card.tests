@@ -122,6 +122,7 @@ fn expect_card_to_be_true(trick: Trick) {
 test "a card gives its trick and verdict, and its spoiler fails when played by hand" (
   sample: Sample,
 ) {
+  set_time_limit(120s)  // A few samples have hundreds of thousands of choices.
   for trick in sample.tricks() { expect_card_to_be_true(trick) }
 }
 

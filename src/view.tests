@@ -224,26 +224,28 @@ test "no keys break the table, on a screen of any size" (choices: List<u8>, colu
   }
 }
 
-// Expects the marks and the legend to give the checker's places for this many moves.
-fn expect_places(frame: tui.Frame, trick: Trick, moves: Int) {
+// Expects the marks and the legend to give these places, which are none past the limit on choices.
+fn expect_places(frame: tui.Frame, possible: List<Bool>?) {
   seen = onlooker.cards_on(frame)
-  possible = checker.check(trick).places[moves]
-  expect seen.map(one => one.is_marked or one.card.is_chosen) == possible
-
-  legend = onlooker.legend_on(frame)
-  theirs = seen.first_where(one => one.card.is_chosen) else {
-    expect legend == "No card has been chosen."
-    return
+  others: Text = if possible is some(marks) {
+    expect seen.map(one => one.is_marked or one.card.is_chosen) == marks
+    "▲ it could be {words.places(marks)}"
+  } else {
+    expect not seen.any(one => one.is_marked)
+    "? too many choices to say where else it could be"
   }
 
-  expect legend
-    == "★ their card, the {cards.name(theirs.card.name)} ▲ it could be {words.places(possible)}"
+  expect onlooker.legend_on(frame) == match seen.first_where(one => one.card.is_chosen) {
+    some(theirs) => "★ their card, the {cards.name(theirs.card.name)} {others}"
+    none => "No card has been chosen."
+  }
 }
 
 // Goes from the start to the finale, or to a flaw, by `next_step`. A member does what each step
 // tells of with their own cards, which have to match the screen's. Returns whether it worked.
 fn follow_by_hand(edit desk: Desk, next_step: fn(edit Desk)) -> Bool? {
   trick = desk.app.rehearsal.trick
+  places = desk.app.rehearsal.report.places
   flaw = trick.first_flaw()
   var hand = List.filled_by(trick.size, name => Held { name })
   for moves in 0..=(flaw?.moves_before else trick.moves.size) {
@@ -254,7 +256,7 @@ fn follow_by_hand(edit desk: Desk, next_step: fn(edit Desk)) -> Bool? {
 
     expect frame.text().contains(if moves == 0 { "at the start," } else { "after move {moves}," })
     expect onlooker.cards_on(frame).map(one => one.card) == hand
-    expect_places(frame, trick, moves)
+    expect_places(frame, places.get(moves))
     next_step(edit desk)
   }
 
@@ -270,13 +272,13 @@ fn follow_by_hand(edit desk: Desk, next_step: fn(edit Desk)) -> Bool? {
   expect cheer == if works { "Ta-da" } else { "Spoiled" }
   expect performer.is_true_of(hand, outcome else panic("it has no outcome"))
   expect onlooker.cards_on(frame).map(one => one.card) == hand
-  expect_places(frame, trick, trick.moves.size)
+  expect_places(frame, places.get(trick.moves.size))
   works
 }
 
 fn expect_screen_to_be_true(trick: Trick, other_choices: Size) {
-  verdict = checker.check(trick).verdict
   var desk = Desk.new(trick)
+  verdict = desk.app.rehearsal.report.verdict
   works = follow_by_hand(edit desk, (edit stepping) => {
     _ = stepping.press(down + right.repeat(other_choices))
   })
@@ -292,7 +294,16 @@ test "an example and a spoiler go on the screen as they do by hand" (
   sample: Sample,
   other_choices: samples.Number,
 ) {
+  set_time_limit(120s)  // A few samples have hundreds of thousands of choices.
   for trick in sample.tricks() { expect_screen_to_be_true(trick, other_choices - 1) }
+}
+
+test "that holds for a trick that passes the limit partway" {
+  set_time_limit(120s)
+  sample = Sample { size: 50, is_chosen: true, picks: [19, 19, 127], number: 1 }
+  trick = sample.tricks()[0]
+  expect checker.check(trick).verdict is :unchecked
+  expect_screen_to_be_true(trick, 0)
 }
 
 test "that holds for the book's tricks, and for their moves on a whole deck" {
