@@ -5,7 +5,7 @@ import ./checker
 import ./cue_card
 import ./deal { Deal }
 import ./model { Held }
-import ./move { Move }
+import ./move { Limits, Move }
 import ./onlooker
 import ./performer
 import ./samples { Sample }
@@ -65,6 +65,22 @@ test "every card of a whole deck is on the screen, with the verdict" {
   screen = screen_after(Trick { ..book.twenty_one, size: 52 }, down)
   for card in 0..52 { expect screen.contains(cards.name(card)) }
   expect screen.contains("CAN BE SPOILED") and screen.contains("They choose any card")
+}
+
+test "a long list of places doesn't push a whole deck's last marks off the screen" {
+  moves: List<Move> = [
+    :counted(:choose, :between(Limits { least: 1, most: 35 })),
+    :deal(Deal { piles: 2, gather: :first_on_top }),
+    :deal(Deal { piles: 9, gather: :first_on_top }),
+  ]
+  screen = screen_after(Trick { ..book.blank, size: 52, moves }, down.repeat(3))
+  expect screen.contains("│  ▲   ▲       ▲   ▲       ★       ▲   ▲       ▲   ▲       ▲   ▲  ")
+}
+
+test "a window that's too small for the packet says so" {
+  var desk = Desk.new(Trick { ..book.blank, size: 52 })
+  desk.session.resize((70, 24))
+  expect desk.press(down).contains("Enlarge the window to see all 52 cards.")
 }
 
 test "a packet that's too wide is split evenly" {
