@@ -20,6 +20,8 @@ pub fn cards_on(frame: Frame) -> List<Seen> {
   grid = frame.runs().map(runs => cells_of(runs, frame.columns))
   var seen = List<Seen>()
   for row, cells in grid {
+    // The legend ends the cards. If it wraps, its last row may be just a number.
+    if cells.map(cell => cell.text).join("").contains("★ their") { break }
     if not cells.all(cell => " │0123456789".contains(cell.text)) { continue }
 
     var digits = ""

@@ -327,6 +327,57 @@ test "that holds for the book's tricks, and for their moves on a whole deck" {
   expect_screen_to_be_true(Trick { ..trick, size: each(trick.size, 52) }, 1)
 }
 
+type Columns = Int where 44 <= it <= 140
+type Rows = Int where 14 <= it <= 40
+type Deals = List<deal.PileCount> where it.size <= 3
+
+// They choose among the top cards, and the deals then scatter the places where that card could be.
+fn scattering(size: cards.PacketSize, most: move.Count, deals: [deal.PileCount]) -> Trick {
+  var moves: List<Move> = [:counted(:choose, :between(Limits { least: 1, most: min(most, size) }))]
+  for piles in deals {
+    moves.push(:deal(Deal { piles: min(piles, size), gather: :first_on_top }))
+  }
+
+  Trick { ..book.blank, size, moves }
+}
+
+// Each card on the screen is whole and has its mark, and the screen says so if any are left out.
+fn expect_nothing_to_be_hidden(trick: Trick, columns: Columns, rows: Rows) {
+  var desk = Desk.new(trick)
+  desk.session.resize((columns, rows))
+  screen = desk.press(end)
+  hand = model.held(desk.app.rehearsal.packet() else panic("it can be played"))
+  marks = desk.app.rehearsal.possible_places() else panic("it has few choices")
+  seen = onlooker.cards_on(desk.frame())
+  expect seen.map(one => one.card) == hand[..seen.size]
+  expect seen.map(one => one.is_marked or one.card.is_chosen) == marks[..seen.size]
+  expect screen.contains("Enlarge the window") == (seen.size < trick.size)
+  if columns >= 80 and rows >= 24 {
+    expect seen.size == trick.size and screen.contains(words.promise(trick.finale))
+    expect_places(desk.frame(), marks)
+  }
+}
+
+test "a window shows every card and mark, or says that it's too small" (
+  size: cards.PacketSize,
+  most: move.Count,
+  deals: Deals,
+  columns: Columns,
+  rows: Rows,
+) {
+  expect_nothing_to_be_hidden(scattering(size, most, deals), columns, rows)
+}
+
+test "80 by 24 is never too small, however a whole deck's places are scattered" {
+  for most in 5..=50 by 5 {
+    for first in 2..=10 {
+      for second in 2..=10 {
+        expect_nothing_to_be_hidden(scattering(52, most, [first, second]), 80, 24)
+      }
+    }
+  }
+}
+
 // The keys that add each move of the menu with its settings left alone, and what it's called there.
 const additions: List<(Text, Text, Move)> = [
   ("p\r", "Pick a card", :counted(:choose, :anything)),
