@@ -23,6 +23,8 @@
 - A finale promises one of three things: where the chosen card is, that it alone faces its way, or how many cards are face up.
 - A trick is unfinished if a move or the finale needs more cards than there are, or a chosen card before there is one. It can be stepped through up to there. It's called unfinished even if it also has too many choices.
 - Past the limit on choices, the example still plays, but no other places are marked and no spoiler is looked for.
+- Every card and mark fits in a window of 80 by 24. If a smaller one has no room for them all, it says so.
+- A list of places that's longer than 100 characters gives way to a count of them. They're all still marked.
 - After an edit, the example's spectator takes the middle choice at each move.
 - Quitting with a trick that isn't in the book first offers its cue card. Ctrl-C quits without asking.
 - A cue card carries its verdict, and a spoiling example if there is one.

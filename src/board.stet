@@ -10,6 +10,10 @@ import ./words
 
 const bold = Style { bold: true }
 
+// A list of places this long keeps the legend to two rows, which is all that a whole deck leaves
+// free at 80 by 24.
+const max_list_width = 100
+
 table verdict_color(verdict: Verdict) -> Color {
   :certain                     => :green
   :spoiled(_)                  => :red
@@ -92,7 +96,7 @@ fn narration(rehearsal: Rehearsal, packet: Packet) {
 fn legend(packet: Packet, possible: List<Bool>?) {
   card = packet.chosen_card() else return ui.text("No card has been chosen.")
   others: Text = if possible is some(marks) {
-    " it could be {words.places(marks)}"
+    " it could be {places_in_brief(marks)}"
   } else {
     " too many choices to say where else it could be"
   }
@@ -106,6 +110,12 @@ fn legend(packet: Packet, possible: List<Bool>?) {
     },
     Run { text: others },
   ])
+}
+
+fn places_in_brief(marks: [Bool]) -> Text {
+  listed = words.places(marks)
+  if listed.size <= max_list_width { return listed }
+  "in any of the {marks.count(is_marked => is_marked)} marked places"
 }
 
 fn verdict_line(rehearsal: Rehearsal) {

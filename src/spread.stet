@@ -30,7 +30,19 @@ pub fn show(packet: Packet, possible: List<Bool>?) {
     bands = size.ceil_div(max((columns + 1) / scale.columns, 1))
     per_band = size.ceil_div(bands)
     ui.canvas(height: :fixed(bands * scale.rows), (edit frame) => {
-      for place in 0..size {
+      // In a window that's too small, whole bands are left out, and a row says so.
+      shown_bands = if frame.rows >= bands * scale.rows {
+        bands
+      } else {
+        (frame.rows - 1) / scale.rows
+      }
+
+      if shown_bands < bands {
+        notice = "Enlarge the window to see all {size} cards."
+        frame.put(0, shown_bands * scale.rows, notice, Style { bold: true, reverse: true })
+      }
+
+      for place in 0..min(shown_bands * per_band, size) {
         corner = (place % per_band * scale.columns, place / per_band * scale.rows)
         is_possible = possible is some(marks) and marks[place]
         draw_place(edit frame, corner, scale, packet, place, is_possible)

@@ -245,7 +245,10 @@ fn expect_places(frame: tui.Frame, possible: List<Bool>?) {
   seen = onlooker.cards_on(frame)
   others: Text = if possible is some(marks) {
     expect seen.map(one => one.is_marked or one.card.is_chosen) == marks
-    "▲ it could be {words.places(marks)}"
+    listed = words.places(marks)
+    count = seen.count(one => one.is_marked or one.card.is_chosen)
+    "▲ it could be "
+      + if listed.size <= 100 { listed } else { "in any of the {count} marked places" }
   } else {
     expect not seen.any(one => one.is_marked)
     "? too many choices to say where else it could be"
