@@ -48,6 +48,19 @@ test "an unchecked trick says so, and long lines wrap" {
   expect card.lines().all(line => line.size <= width) and card.count("Very") == 20
 }
 
+test "a name with no spaces stays within the card, and keeps every letter" {
+  name = each(
+    "Pick-a-Card-Any-Card-and-I-Will-Find-It-in-the-Middle-of-the-Packet",
+    "https://example.org/magic_club/tricks/three_piles_twice_with_a_free_cut",
+    "W".repeat(130),
+    "三つの山".repeat(10),
+  )
+
+  card = lines(Rehearsal.new(Trick { ..book.blank, name }))
+  expect card.all(line => unicode.display_width(line) <= width)
+  expect card.join("").contains(name)
+}
+
 test "a spoiler gives the spectator's order of the piles" {
   shuffle: move.Move = :deal(Deal { piles: 3, gather: :any_order })
   moves: List<move.Move> = [:counted(:choose, :exactly(7)), shuffle]
