@@ -1,6 +1,6 @@
 // The card that a magician performs from. It's plain text, for any printer.
 import unicode
-import unicode/wrapping
+import extra/ucd/breaks
 import ./move { Move }
 import ./packet { Layout }
 import ./rehearsal { Rehearsal }
@@ -50,11 +50,9 @@ fn entry(label: Str, text: Str) -> List<Text> { paragraph("{label.pad_start(6)} 
 
 // Wraps the text in the room to the right of `margin`.
 fn paragraph(margin: Str, text: Str) -> List<Text> {
-  var rows =
-    wrapping.at_spaces(text, F64(width - margin.size), word => F64(unicode.display_width(word)))
-  for index, edit row in rows {
-    row.insert(0, (if index == 0 { margin } else { "" }).pad_end(margin.size))
-  }
-
-  rows
+  room = F64(width - margin.size)
+  rows = breaks.wrap_with_measure(text, room, word => F64(unicode.display_width(word)))
+  List.filled_by(rows.size, index => {
+    (if index == 0 { margin } else { "" }).pad_end(margin.size) + rows[index].to_text()
+  })
 }
