@@ -1,7 +1,8 @@
 // Types into the built program, PROGRAM, on a terminal of its own, and checks what it draws.
 //
 // It takes a whole deck through a few hundred thousand choices, then past the limit, and prints the
-// cue card. Then it prints another with standard output piped, as to a printer.
+// cue card. Then it prints others with standard output piped, as to a printer that works and to one
+// that doesn't.
 import exec
 import net
 import settings
@@ -32,6 +33,7 @@ fn start(output: exec.Stdio) -> exec.Child {
   options = exec.Start {
     input: :terminal,
     output,
+    error: :terminal,
     rows: 24,
     columns: 80,
     input_permit: exec.any_input(),
@@ -94,7 +96,29 @@ fn print_to_a_pipe() {
   if not exec.wait_for_end(child) is :exited(0) { panic("it didn't end cleanly") }
 }
 
+// The card is the trick's only record, so it's shown if it can't be printed.
+fn print_to_a_closed_pipe() {
+  child = start(:pipe)
+  terminal = Exec.stream(child, :input) else panic("it has no terminal")
+  _ = Net.close(Exec.stream(child, :output) else panic("it has no pipe"))
+  var screen = tui.Pane.new(80, 24, 0)
+  wait_for(terminal, edit screen, "CERTAIN")
+  terminal.add("awq".bytes)
+  wait_for(terminal, edit screen, "print it and quit")
+  terminal.add("p".bytes)
+
+  // This sequence leaves the terminal's alternate screen.
+  output = read_to_end(terminal).utf8_lossy()
+  (_, some(after)) = output.cut_text("\x1b[?1049l") else panic("the screen wasn't closed")
+  if not after.contains("can't print the cue card") { panic("it didn't say what went wrong") }
+
+  if not after.contains("1  Turn the whole packet over.\r\n") { panic("the trick was lost") }
+
+  if not exec.wait_for_end(child) is :exited(1) { panic("it didn't fail") }
+}
+
 fn main() {
   reach_the_limit()
   print_to_a_pipe()
+  print_to_a_closed_pipe()
 }
