@@ -37,6 +37,11 @@ fn run_on_screen(edit app: App) -> ui.Ending {
 }
 
 fn main() -> u8 {
+  // A cue card is a trick's only record, so one that can't be printed goes to standard error.
+  claim after io.write_stdout(card) failed _ {
+    any io.print_error(shown) returned _ { shown.bytes == card }
+  }
+
   _ = cli.read<Options>("cardtricks") catch e { return cli.report(e) }
   var app = App.new(book.nine_cards)
   ending = run_on_screen(edit app) catch e {
