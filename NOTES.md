@@ -28,3 +28,4 @@
 - After an edit, the example's spectator takes the middle choice at each move.
 - Quitting with a trick that isn't in the book first offers its cue card. Ctrl-C quits without asking.
 - A cue card carries its verdict, and a spoiling example if there is one.
+- A cue card that can't be printed, as on a full disk, is shown on standard error, and the program exits with 1.

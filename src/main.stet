@@ -49,7 +49,9 @@ fn main() -> u8 {
   }
 
   if app.wants_cue_card {
-    io.write_stdout(cue_card.lines(app.rehearsal).join("\n") + "\n") catch e {
+    card = cue_card.lines(app.rehearsal).join("\n") + "\n"
+    io.write_stdout(card) catch e {
+      io.print_error(card)
       return io.report(1, "cardtricks: can't print the cue card: {e}")
     }
   }
