@@ -53,6 +53,11 @@ pub fn Move.choice_range(self, size: PacketSize) -> (Int, Int) {
 }
 
 pub fn Move.choice_count(self, size: PacketSize) -> Int {
+  // The count of ways and the limit on choices rest on this being just as many as are offered.
+  claim every choice: Int {
+    offers(self, size, choice) == (0 <= choice - @choice_range(size).0 < result)
+  }
+
   (first, last) = @choice_range(size)
   last - first + 1
 }
