@@ -10,6 +10,10 @@ pub data Layout { faces_up: Faces, chosen_at: Int? }
 pub type Faces = List<Bool> where 2 <= it.size <= cards.deck_size
 
 pub fn Layout.fresh(size: PacketSize) -> Layout {
+  // Every run starts here, so this has to be the packet that the cue card tells a member to hold.
+  claim result.faces_up.size == size and result.chosen_at is none
+  claim every is_up in result.faces_up { not is_up }
+
   Layout { faces_up: List.filled(size, false), chosen_at: none }
 }
 
