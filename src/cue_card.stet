@@ -1,6 +1,6 @@
 // The card that a magician performs from. It's plain text, for any printer.
 import unicode
-import extra/ucd/breaks
+import extra/tui { Run }
 import ./move { Move }
 import ./packet { Layout }
 import ./rehearsal { Rehearsal }
@@ -50,9 +50,9 @@ fn entry(label: Str, text: Str) -> List<Text> { paragraph("{label.pad_start(6)} 
 
 // Wraps the text in the room to the right of `margin`.
 fn paragraph(margin: Str, text: Str) -> List<Text> {
-  room = F64(width - margin.size)
-  rows = breaks.wrap_with_measure(text, room, word => F64(unicode.display_width(word)))
+  rows = tui.wrap([Run { text }], width - margin.size)
   List.filled_by(rows.size, index => {
-    (if index == 0 { margin } else { "" }).pad_end(margin.size) + rows[index].to_text()
+    indent = (if index == 0 { margin } else { "" }).pad_end(margin.size)
+    indent + unicode.trim(rows[index].map(run => run.text).join(""))
   })
 }
