@@ -1,13 +1,9 @@
 # Notes
 
 ## Open questions
-- **How many choices are too many?** The spec gives no number. The toy follows up to 500,000 for a trick. Choices that leave the packet looking the same (the same places face up, and the chosen card in the same place) are followed on as one: each of a move's choices counts once for each way that the packet could look before it. So a trick with billions of ways to go can still be checked.
-- **Where is a cue card printed?** On standard output, as the program ends, so that it can go to a printer or a file.
-- **Should a trick be kept between runs?** The spec doesn't ask for that, so the toy touches no files. The cue card is a trick's only record, so Ctrl-C or closing the window loses a trick that wasn't printed.
 - **Should quitting also ask about a trick that was replaced?** It asks only about the one on the table. A member who invents a trick, opens one from the book and presses `q` loses theirs with no warning, though `u` would have brought it back. The toy could ask whenever undo holds such a trick, or before the book replaces it.
 - **Should a failing example outrank "unchecked"?** The spec says that a trick with too many choices is marked unchecked, so it is, even while its example ends in "Spoiled!". Its cue card then says "It may or may not work". The toy could try some examples first, and call the trick spoiled if one fails.
 - **May a spectator choose none?** The toy follows "deal off any number" and "turn over any number" from 1 up, and the cue card doesn't say so. "Peek at the 1st card, they deal off any number, their card is last" is called certain, and fails for a spectator who says "none". The toy could follow 0 too, or say "one or more".
-- **Should the moves get more room beside a whole deck?** At 80 by 24 the cards come first, which leaves one or two rows for the moves. The selected one is always shown.
 
 ## Rules that must always hold
 1. No move loses or duplicates a card.
@@ -26,10 +22,12 @@
 - Choosing a card is a move like any other. A later choice replaces an earlier one.
 - A finale promises one of three things: where the chosen card is, that it alone faces its way, or how many cards are face up.
 - A trick is unfinished if a move or the finale needs more cards than there are, or a chosen card before there is one. It can be stepped through up to there. It's called unfinished even if it also has too many choices.
+- The toy follows up to 500,000 choices for a trick. Those that leave the packet looking the same (the same places face up, and the chosen card in the same place) are followed on as one: each of a move's choices counts once for each way that the packet could look before it. So a trick with billions of ways to go can still be checked.
 - Past the limit on choices, the example still plays, but no other places are marked and no spoiler is looked for.
-- Every card and mark fits in a window of 80 by 24. If a smaller one has no room for them all, it says so.
+- Every card and mark fits in a window of 80 by 24, where a whole deck leaves one or two rows for the moves. If a smaller window has no room for them all, it says so.
 - A list of places that's longer than 100 characters gives way to a count of them. They're all still marked.
 - After an edit, the example's spectator takes the middle choice at each move.
+- No trick is kept between runs, so its cue card is its only record. That's printed on standard output, as the program ends.
 - Quitting with a trick that isn't in the book first offers its cue card. Ctrl-C quits without asking.
 - A cue card carries its verdict, and a spoiling example if there is one.
 - A cue card that can't be printed, as on a full disk, is shown on standard error, and the program exits with 1.
