@@ -41,6 +41,7 @@ test "it says so if there's no terminal" {
 fn printed_after(keys: Str) -> Text {
   run_as_written()
   Stdin.after(1s, keys)
+  Stdin.after(1m, "\x03")  // If the keys don't quit, the test fails and doesn't wait for ever.
   expect main() == 0 and Terminal.mode is :normal
 
   // This sequence leaves the terminal's alternate screen.
@@ -55,6 +56,12 @@ test "the cue card is printed once the screen has closed" {
 test "quitting with a trick of one's own offers its cue card" {
   (keys, is_printed) = each(("awqp", true), ("awqy", false), ("awq\x1buq", false))
   expect printed_after(keys).contains("1  Turn the whole packet over.\n") == is_printed
+}
+
+test "p at the book's question prints one's own trick, and not the book's" {
+  card = cue_card.lines(rehearsal.Rehearsal.new(Trick { ..book.blank, name: "My Best" }))
+  printed = printed_after("b7nMy Best\rb1yub2p")
+  expect printed.ends_with(card.join("\n") + "\n") and not printed.contains("Twenty-One")
 }
 
 test "the whole card is printed, for the trick as it was last edited" {

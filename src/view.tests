@@ -217,6 +217,19 @@ test "q asks first if anything about the trick is one's own" {
   expect desk.press("{keys}q").contains("isn't saved") == asks and desk.session.has_quit() != asks
 }
 
+test "the book asks before it takes one's own trick, and Esc keeps it as it was" {
+  var desk = Desk.new(book.nine_cards)
+  expect desk.press("b7").starts_with(" My New Trick") and desk.app.dialog is :closed
+  before = desk.press("nMy Best\r" + down + right)
+  expect before.contains("after move 1") and before.contains("They choose the 5th card.")
+
+  expect desk.press("b1").contains("\"My Best\" isn't saved.")
+  expect desk.press(escape) == before
+
+  expect desk.press("b1y").starts_with(" Three Piles, Twice") and desk.app.dialog is :closed
+  expect desk.press("u").starts_with(" My Best")
+}
+
 test "the table's keys aren't offered under a dialog" {
   expect screen_after(book.blank, "").contains("u undo")
   expect not screen_after(book.blank, "a").contains("u undo")
