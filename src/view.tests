@@ -230,6 +230,34 @@ test "the book asks before it takes one's own trick, and Esc keeps it as it was"
   expect desk.press("u").starts_with(" My Best")
 }
 
+// Tries every key that the screen listens for, and goes on from each screen that's new. No edit or
+// undo can turn this trick into one of the book's, since none of those has its name.
+test "whatever is pressed, one's own trick only goes if it's printed, or by y when asked" {
+  var desks: List<Desk> = [Desk.new(Trick { ..book.blank, name: "My Best" })], seen = Set<Text>()
+  for _ in 0..3 {
+    var reached = replace(edit desks, [])
+    for edit before in reached {
+      screen = before.press("")
+      if seen.has(screen) { continue }
+      seen.add(screen)
+
+      for event in before.session.active_events() {
+        var desk = copy before
+        desk.session.send_event(event)
+        _ = desk.press("")
+        is_replaced = book.tricks.has(desk.app.rehearsal.trick)
+        if is_replaced or desk.session.has_quit() {
+          is_printed = desk.app.wants_cue_card and not is_replaced
+          expect is_printed
+            or (screen.contains("isn't saved") and event is :key(:char('y' | 'Y'), _))
+        } else {
+          desks.push(desk)
+        }
+      }
+    }
+  }
+}
+
 test "the table's keys aren't offered under a dialog" {
   expect screen_after(book.blank, "").contains("u undo")
   expect not screen_after(book.blank, "a").contains("u undo")
