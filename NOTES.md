@@ -1,7 +1,6 @@
 # Notes
 
 ## Open questions
-- **Should quitting also ask about a trick that was replaced?** It asks only about the one on the table. A member who invents a trick, opens one from the book and presses `q` loses theirs with no warning, though `u` would have brought it back. The toy could ask whenever undo holds such a trick, or before the book replaces it.
 - **Should a failing example outrank "unchecked"?** The spec says that a trick with too many choices is marked unchecked, so it is, even while its example ends in "Spoiled!". Its cue card then says "It may or may not work". The toy could try some examples first, and call the trick spoiled if one fails.
 - **May a spectator choose none?** The toy follows "deal off any number" and "turn over any number" from 1 up, and the cue card doesn't say so. "Peek at the 1st card, they deal off any number, their card is last" is called certain, and fails for a spectator who says "none". The toy could follow 0 too, or say "one or more".
 
@@ -13,6 +12,7 @@
 5. The places marked for the chosen card are all the places where it could be, and no others.
 6. The verdict on the screen and on the cue card is about the trick as it stands now.
 7. The cards and words on the screen and the cue card tell of the trick that was checked. A member who follows them by hand gets the same result.
+8. Neither the book nor `q` takes away a member's own trick without asking first. A trick is their own if it differs in any way from each of the book's.
 
 ## Other rules
 - A packet has 2 to 52 cards and starts face down. A deal has 2 to 10 piles.
@@ -28,6 +28,6 @@
 - A list of places that's longer than 100 characters gives way to a count of them. They're all still marked.
 - After an edit, the example's spectator takes the middle choice at each move.
 - No trick is kept between runs, so its cue card is its only record. That's printed on standard output, as the program ends.
-- Quitting with a trick that isn't in the book first offers its cue card. Ctrl-C quits without asking.
+- Before a member's own trick goes, by quitting or for one from the book, `p` prints its cue card and quits, `y` goes ahead, and Esc keeps it with its step and example. Only the trick on the table is asked about, and not those that undo would bring back. Ctrl-C quits without asking.
 - A cue card carries its verdict, and a spoiling example if there is one.
 - A cue card that can't be printed, as on a full disk, is shown on standard error, and the program exits with 1.

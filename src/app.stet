@@ -7,7 +7,16 @@ import ./move { Move }
 import ./rehearsal { Rehearsal }
 import ./trick { Trick }
 
-pub type Dialog = closed | move_menu | form(Draft) | book | naming(Text) | help | cue_card | leaving
+pub type Dialog =
+  | closed
+  | move_menu
+  | form(Draft)
+  | book
+  | replacing(by: Trick)
+  | naming(Text)
+  | help
+  | cue_card
+  | leaving
 
 // A line that's being set up. The trick doesn't change until it's accepted.
 pub data Draft { line: Line, is_new: Bool, row: Size = 0 }
@@ -152,6 +161,10 @@ pub fn App.shift_move(edit self, offset: Nudge) {
   @change_to(trick, other + 1)
 }
 
+pub fn App.pick_from_book(edit self, take trick: Trick) {
+  if @has_own_trick() { @dialog = :replacing(trick) } else { @open(trick) }
+}
+
 pub fn App.open(edit self, take trick: Trick) { @change_to(trick, 0) }
 
 // A blank name leaves the old one.
@@ -162,5 +175,5 @@ pub fn App.rename(edit self, typed: Str) {
   @change_to(trick, @rehearsal.step)
 }
 
-// Whether the trick would be lost by leaving, since it isn't one of the book's.
+// Whether the trick would be lost by leaving or replacing it, since it isn't one of the book's.
 pub fn App.has_own_trick(self) -> Bool { not book.tricks.has(@rehearsal.trick) }

@@ -7,6 +7,7 @@ import ./cue_card
 import ./deal { Deal }
 import ./keys { hints, is_typed }
 import ./move { Move }
+import ./trick { Trick }
 
 const width: ui.Length = :fixed(cue_card.width + 6)
 
@@ -46,6 +47,7 @@ pub fn show(edit app: App) {
     :move_menu => choose_move(edit app)
     :form(draft) => form(edit app, draft)
     :book => choose_trick(edit app)
+    :replacing(trick) => confirm_replacing(edit app, trick)
     :naming(_) => name_trick(edit app)
     :help => help(edit app)
     :cue_card => preview(edit app)
@@ -101,11 +103,22 @@ fn choose_trick(edit state: App) {
     for index, trick in book.tricks {
       digit = Char(u8('1' + index))
       hints([("{digit} ", "{trick.name.pad_end(40)}{trick.size} cards")])
-      if is_typed(digit) { app.open(trick) }
+      if is_typed(digit) { app.pick_from_book(trick) }
     }
 
     ui.separator()
     hints([("Esc", "never mind")])
+  })
+}
+
+// The keys come first, where a name that's too long for the screen can't hide them.
+fn confirm_replacing(edit state: App, trick: Trick) {
+  closable(edit state, "Replace your trick?", (edit app) => {
+    hints([("p", "print yours and quit"), ("y", "open the book's"), ("Esc", "keep yours")])
+    ui.separator()
+    ui.text("\"{app.rehearsal.trick.name}\" isn't saved. Its cue card is the way to keep it.")
+    if is_typed('p') { print_and_quit(edit app) }
+    if is_typed('y') { app.open(trick) }
   })
 }
 

@@ -193,7 +193,7 @@ test "each trick in the book opens by its number, and undo goes back" {
   index = each(0..book.tricks.size)
   mine = Trick { ..book.blank, name: "Mine" }
   var desk = Desk.new(mine)
-  expect desk.press("b{index + 1}").contains(book.tricks[index].name)
+  expect desk.press("b{index + 1}y").contains(book.tricks[index].name)
   expect desk.app.rehearsal.trick == book.tricks[index] and desk.app.dialog is :closed
   _ = desk.press("u")
   expect desk.app.rehearsal.trick == mine
@@ -210,11 +210,14 @@ test "a name can't put control codes on the cue card" {
   expect not app.rehearsal.trick.name.bytes.any(byte => byte < ' ')
 }
 
-test "q asks first if anything about the trick is one's own" {
+test "q and the book ask first if anything about the trick is one's own" {
   (keys, asks) =
     each(("", false), ("nMine\r", true), ("\r{right}\r", true), ("{end}\r{right}\r", true))
   var desk = Desk.new(book.nine_cards)
   expect desk.press("{keys}q").contains("isn't saved") == asks and desk.session.has_quit() != asks
+
+  screen = screen_after(book.nine_cards, "{keys}b2")
+  expect screen.contains("isn't saved") == asks and screen.starts_with(" The Twenty-One") != asks
 }
 
 test "the book asks before it takes one's own trick, and Esc keeps it as it was" {
@@ -228,6 +231,11 @@ test "the book asks before it takes one's own trick, and Esc keeps it as it was"
 
   expect desk.press("b1y").starts_with(" Three Piles, Twice") and desk.app.dialog is :closed
   expect desk.press("u").starts_with(" My Best")
+}
+
+test "the book's question shows its keys, however long the name is" {
+  screen = screen_after(Trick { ..book.blank, name: "Very ".repeat(500) }, "b1")
+  expect screen.contains("\"Very Very") and screen.contains("Esc keep yours")
 }
 
 // Tries every key that the screen listens for, and goes on from each screen that's new. No edit or
@@ -488,7 +496,7 @@ fn Paper.apply(edit self, change: Edit) -> Text {
     }
     :open(pick) => {
       (trick, line) = (book.tricks[pick % book.tricks.size], 0)
-      "b{pick % book.tricks.size + 1}"
+      "b{pick % book.tricks.size + 1}" + if book.tricks.has(@trick) { "" } else { "y" }
     }
     :undo => {
       if @past.pop() is some(sheet) { (@trick, @line) = sheet }
