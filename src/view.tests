@@ -581,6 +581,26 @@ test "an edit puts the example's spectator back on the middle choices" {
   expect desk.app.rehearsal.example == [5, 4, 1, 1, 1]
 }
 
+test "a free deal or turn says \"one or more\" in the list, in its form and on the cue card" {
+  (action, sentence, verdict) = each(
+    (
+      move.Action.count_off,
+      "They deal off one or more cards, and drop the rest on top.",
+      "CERTAIN  It works in all 8 ways",
+    ),
+    (move.Action.turn_top, "They turn over one or more top cards as one.", "CAN BE SPOILED"),
+  )
+
+  moves: List<Move> = [:counted(:choose, :exactly(1)), :counted(action, :anything)]
+  var desk = Desk.new(Trick { ..book.blank, moves, finale: :chosen_at(8) })
+  expect desk.press(down.repeat(2)).contains(verdict)
+  expect onlooker.moves_on(desk.frame())[2] == "2 {sentence} 8 ways"
+
+  (_, form) = desk.press("\r").cut_text("Change this line")
+  expect (form else panic("no form is open")).contains(sentence)
+  expect cue_card.lines(desk.app.rehearsal).join(" ").words().list().join(" ").contains(sentence)
+}
+
 test "a random spectator may make any choice, at each move" {
   var app = App.new(Trick { ..book.nine_cards, size: 3 }), examples = Set<List<Int>>()
   for _ in 0..200 {
