@@ -68,6 +68,23 @@ pub fn move_meant_by(sentence: Str) -> Move {
   }
 }
 
+// The least and the most that a spectator could take a counted move's sentence to allow. This goes
+// by the plain sense of its words, and not by the move that they stand for.
+pub fn numbers_allowed_by(sentence: Str, size: Int) -> (Int, Int) {
+  (shape, numbers) = split_numbers(sentence)
+  match numbers {
+    [only] => (only, only)
+    [least, most] => (least, most)
+    _ if shape.contains("any number") => (0, size)
+    _ if shape.contains("one or more") => (1, size)
+    _ if shape.contains("any card") or shape.contains("any one card") => (1, size)
+    _ if shape.contains("in anywhere, or leave it") => (1, size)
+    _ if shape.contains("cut anywhere") => (1, size - 1)
+    _ if shape == "Turn the top card over." => (1, 1)
+    else => panic("how many does this allow? {sentence}")
+  }
+}
+
 fn between(numbers: [Int]) -> move.Amount {
   :between(Limits { least: numbers[0], most: numbers[1] })
 }

@@ -63,6 +63,15 @@ test "every move's instruction means that move" {
   }
 }
 
+test "the numbers that an instruction allows are just those that are followed" {
+  for size in 2..=52 {
+    for move in model.moves_up_to(size) {
+      if move is not :counted(_, _) { continue }
+      expect performer.numbers_allowed_by(instruction(move), size) == move.choice_range(size)
+    }
+  }
+}
+
 test "every finale's promise means that finale" {
   var finales: List<Finale> = [:odd_one_out, :face_up(0)]
   for number in 1..=52 { finales.append([:chosen_at(number), :face_up(number)]) }
