@@ -2,7 +2,6 @@
 
 ## Open questions
 - **Should a failing example outrank "unchecked"?** The spec says that a trick with too many choices is marked unchecked, so it is, even while its example ends in "Spoiled!". Its cue card then says "It may or may not work". The toy could try some examples first, and call the trick spoiled if one fails.
-- **May a spectator choose none?** The toy follows "deal off any number" and "turn over any number" from 1 up, and the cue card doesn't say so. "Peek at the 1st card, they deal off any number, their card is last" is called certain, and fails for a spectator who says "none". The toy could follow 0 too, or say "one or more".
 
 ## Rules that must always hold
 1. No move loses or duplicates a card.
@@ -18,7 +17,7 @@
 - A packet has 2 to 52 cards and starts face down. A deal has 2 to 10 piles.
 - Piles are dealt one card at a time from pile 1, without turning any over, so each pile is reversed. They may be uneven. Dealing off and the down-under deal also lay each card on top of the last.
 - When their card's pile is put in its place, the other piles stay in order, first on top. The cue card says so if there are two or more of them.
-- "Cut anywhere" moves at least one card and leaves at least one. A spectator's other free choices run from 1 to the size of the packet.
+- "Cut anywhere" moves at least one card and leaves at least one. A spectator's other free choices run from 1 to the size of the packet, so a free dealing off or turning over says "one or more" wherever it's worded.
 - Choosing a card is a move like any other. A later choice replaces an earlier one.
 - A finale promises one of three things: where the chosen card is, that it alone faces its way, or how many cards are face up.
 - A trick is unfinished if a move or the finale needs more cards than there are, or a chosen card before there is one. It can be stepped through up to there. It's called unfinished even if it also has too many choices.

@@ -44,7 +44,7 @@ pub fn move_meant_by(sentence: Str) -> Move {
     "Turn the top card over." => :counted(:turn_top, :exactly(1))
     "Turn the top # cards over as one." => :counted(:turn_top, :exactly(numbers[0]))
     "They turn the top # to # cards over as one." => :counted(:turn_top, between(numbers))
-    "They turn over any number of top cards as one." => :counted(:turn_top, :anything)
+    "They turn over one or more top cards as one." => :counted(:turn_top, :anything)
 
     "Turn the #th card over where it lies." => :counted(:turn_one, :exactly(numbers[0]))
     "They turn over any one card from #th to #th." => :counted(:turn_one, between(numbers))
@@ -55,7 +55,7 @@ pub fn move_meant_by(sentence: Str) -> Move {
     "Deal off # cards, and drop the rest on top." => :counted(:count_off, :exactly(numbers[0]))
     "They deal off # to # cards, and drop the rest on top." =>
       :counted(:count_off, between(numbers))
-    "They deal off any number, and drop the rest on top." => :counted(:count_off, :anything)
+    "They deal off one or more cards, and drop the rest on top." => :counted(:count_off, :anything)
 
     "Push the top card in, so that it's #th." => :counted(:bury, :exactly(numbers[0]))
     "They push the top card in, anywhere from #th to #th." => :counted(:bury, between(numbers))

@@ -57,9 +57,9 @@ fn counted(action: Action, amount: Amount) -> Text {
     :anything => match action {
       :choose => "They choose any card, and remember it."
       :cut => "They cut anywhere."
-      :turn_top => "They turn over any number of top cards as one."
+      :turn_top => "They turn over one or more top cards as one."
       :turn_one => "They turn over any one card where it lies."
-      :count_off => "They deal off any number, and drop the rest on top."
+      :count_off => "They deal off one or more cards, and drop the rest on top."
       :bury => "They push the top card in anywhere, or leave it."
     }
   }
