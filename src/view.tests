@@ -598,7 +598,7 @@ test "a free deal or turn says \"one or more\" in the list, in its form and on t
 
   (_, form) = desk.press("\r").cut_text("Change this line")
   expect (form else panic("no form is open")).contains(sentence)
-  expect cue_card.lines(desk.app.rehearsal).join(" ").words().list().join(" ").contains(sentence)
+  expect desk.card().contains(sentence)
 }
 
 test "a random spectator may make any choice, at each move" {
@@ -609,4 +609,54 @@ test "a random spectator may make any choice, at each move" {
   }
 
   expect examples.size == 3 * 2
+}
+
+const ten_piles = Trick {
+  ..book.blank,
+  size: 10,
+  moves: [:counted(:choose, :anything), :deal(Deal { piles: 10, gather: :any_order })],
+}
+
+const example_fails = "Too many choices to follow, but this example fails."
+const may_work = "There are too many choices to follow. It may or may not work."
+
+// The cue card's words, with its wrapped lines joined up.
+fn Desk.card(self) -> Text {
+  cue_card.lines(@app.rehearsal).join(" ").words().list().join(" ")
+}
+
+test "an unchecked trick says that its example fails, and plays and prints it" {
+  var desk = Desk.new(ten_piles)
+  expect desk.press("").contains("\n UNCHECKED  {example_fails}\n")
+  expect desk.press(down + "s").contains("at the start")
+  expect desk.wait(3).contains("Spoiled! Their card is 6th from the top.")
+  expect cue_card.lines(desk.app.rehearsal).join("\n").ends_with("""
+    UNCHECKED. Too many choices to follow, but this example fails.
+    For example:
+         1  They choose the 5th card.
+         2  The piles are stacked 10, 1, 2, 3, 4, 5, 6, 7, 9, 8
+            from the top.
+    Finale  Their card is 6th from the top.
+    ==============================================================
+    """)
+}
+
+test "what's said of an unchecked trick keeps up with its example" {
+  var desk = Desk.new(ten_piles)
+  expect desk.press(end + "\r" + down + right.repeat(5) + "\r").contains(may_work)
+  expect desk.press("s").contains("no spoiler to show")
+  (screen, card) = (desk.press(up.repeat(2)), desk.card())
+  expect card.contains(may_work) and not card.contains("For example")
+
+  expect desk.press(right).contains(example_fails)
+  expect desk.card().contains("{example_fails} For example: 1 They choose the 6th card.")
+  expect desk.card().contains("Finale Their card is 7th from the top. ===")
+  expect desk.press(left) == screen and desk.card() == card
+}
+
+test "an unchecked trick that no example spoils always may or may not work" {
+  var desk = Desk.new(Trick { ..ten_piles, finale: :face_up(0) })
+  for _ in 0..20 {
+    expect desk.press("r").contains("UNCHECKED  {may_work}") and desk.card().contains(may_work)
+  }
 }
