@@ -100,9 +100,12 @@ fn entries(part: Str) -> Map<Text, Text> {
   found
 }
 
-// Has a member read the card, and play any spoiler on it by hand.
-fn expect_card_to_be_true(trick: Trick) {
-  card = card_of(trick)
+// Has a member read the card, and play any spoiler on it by hand. Before it's printed, each of the
+// example's choices is moved along by `offset`.
+fn expect_card_to_be_true(trick: Trick, offset: Int = 0) {
+  var rehearsal = Rehearsal.new(trick)
+  for index in 0..trick.moves.size { rehearsal.shift_choice(index, offset) }
+  card = lines(rehearsal).join("\n")
   [_, title, body, _] = card.split_text("=".repeat(width)) else panic("it has three rules")
   [top, bottom] = body.split_text("-".repeat(width) + "\n") else panic("it has two parts")
   steps = entries(top.trim_chars("\n"))
@@ -119,7 +122,13 @@ fn expect_card_to_be_true(trick: Trick) {
   verdict = checker.check(trick).verdict
   (_, example) = bottom.cut_text("For example:\n")
   expect bottom.starts_with(performer.word_for(verdict) + ". ")
-  expect (example is not none) == (verdict is :spoiled(_))
+
+  on_table = trick.replay(rehearsal.example).map(packet => model.held(packet))
+  is_seen_to_fail =
+    verdict is :unchecked and on_table is some(cards) and not model.is_success(cards, trick.finale)
+  expect (example is not none) == (verdict is :spoiled(_) or is_seen_to_fail)
+  expect bottom.contains("this example fails") == is_seen_to_fail
+  expect bottom.contains("It may or may") == (verdict is :unchecked and not is_seen_to_fail)
 
   // A move that the example leaves out has to be one with nothing to choose.
   story = entries(example else return)
@@ -130,6 +139,7 @@ fn expect_card_to_be_true(trick: Trick) {
 
   expect not model.is_success(hand, trick.finale)
   expect performer.is_true_of(hand, story["Finale"])
+  if is_seen_to_fail { expect on_table == hand }
 }
 
 test "a card gives its trick and verdict, and its spoiler fails when played by hand" (
@@ -137,6 +147,10 @@ test "a card gives its trick and verdict, and its spoiler fails when played by h
 ) {
   set_time_limit(120s)  // A few samples have hundreds of thousands of choices.
   for trick in sample.tricks() { expect_card_to_be_true(trick) }
+}
+
+test "that holds past the limit, whatever the example is" (sample: Sample, offset: u32) {
+  for trick in sample.tricks_past_the_limit() { expect_card_to_be_true(trick, offset) }
 }
 
 test "that holds for each small move, between a choice and a deal" {

@@ -52,7 +52,14 @@ pub fn Rehearsal.shift_choice(edit self, index: Size, offset: Int) {
 
 // Makes the spoiler the example, and goes back to the start. Returns false if there isn't one.
 pub fn Rehearsal.load_spoiler(edit self) -> Bool {
-  claim result == (@report.verdict is :spoiled(_))
+  // An unchecked trick's spoiler is its own example, whenever that fails.
+  claim result == match @report.verdict {
+    :spoiled(_) => true
+    :unchecked => spoils(@trick, old @example)
+    :certain | :unplayable(_) => false
+  }
+
+  claim if @report.verdict is :unchecked { @example == old @example }
   claim @trick == old @trick
 
   // The example that's then played ends with a finale that fails.

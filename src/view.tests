@@ -20,6 +20,9 @@ const left = "\x1b[D"
 const escape = "\x1b"
 const end = "\x1b[F"
 
+const example_fails = "Too many choices to follow, but this example fails."
+const may_work = "There are too many choices to follow. It may or may not work."
+
 type Desk { app: App, session: ui.Session }
 
 fn Desk.new(trick: Trick) -> Desk {
@@ -352,8 +355,17 @@ fn expect_screen_to_be_true(trick: Trick, other_choices: Size) {
   })
 
   if verdict is :certain { expect works == true }
-  if verdict is :spoiled(_) {
-    _ = desk.press("s")
+  if verdict is :unchecked {
+    said = if works == true { may_work } else { example_fails }
+    for _ in 0..=desk.app.rehearsal.finale_step() {
+      expect desk.press("").contains("\n UNCHECKED  {said}\n")
+      _ = desk.press(up)
+    }
+  }
+
+  has_spoiler = verdict is :spoiled(_) or works == false
+  expect desk.press(end + "s").contains("Playing…") == has_spoiler
+  if has_spoiler {
     expect follow_by_hand(edit desk, (edit playing) => { _ = playing.wait(1) }) == false
   }
 }
@@ -364,6 +376,13 @@ test "an example and a spoiler go on the screen as they do by hand" (
 ) {
   set_time_limit(120s)  // A few samples have hundreds of thousands of choices.
   for trick in sample.tricks() { expect_screen_to_be_true(trick, other_choices - 1) }
+}
+
+test "that holds past the limit, where the screen says whether the example fails" (
+  sample: Sample,
+  other_choices: samples.Number,
+) {
+  for trick in sample.tricks_past_the_limit() { expect_screen_to_be_true(trick, other_choices - 1) }
 }
 
 test "that holds for a trick that passes the limit partway" {
@@ -616,9 +635,6 @@ const ten_piles = Trick {
   size: 10,
   moves: [:counted(:choose, :anything), :deal(Deal { piles: 10, gather: :any_order })],
 }
-
-const example_fails = "Too many choices to follow, but this example fails."
-const may_work = "There are too many choices to follow. It may or may not work."
 
 // The cue card's words, with its wrapped lines joined up.
 fn Desk.card(self) -> Text {
