@@ -125,7 +125,7 @@ fn verdict_line(rehearsal: Rehearsal) {
       text: " {words.headline(verdict)} ",
       style: Style { color: verdict_color(verdict), reverse: true, bold: true },
     },
-    Run { text: " {words.explanation(rehearsal.trick, verdict)}", style: bold },
+    Run { text: " {words.explanation(rehearsal)}", style: bold },
     Run { text: if verdict is :spoiled(_) { " Press s to watch." } else { "" } },
   ])
 }

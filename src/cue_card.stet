@@ -21,8 +21,8 @@ pub fn lines(rehearsal: Rehearsal) -> List<Text> {
   card.append(entry("Finale", words.promise(trick.finale)))
   if trick.moves.any(leaves_piles_to_order) { card.append(entry("Note", words.other_piles)) }
   card.push("-".repeat(width))
-  card.append(paragraph("", "{words.headline(verdict)}. {words.explanation(trick, verdict)}"))
-  if verdict is :spoiled(run) { card.append(spoiler(trick, run)) }
+  card.append(paragraph("", "{words.headline(verdict)}. {words.explanation(rehearsal)}"))
+  if rehearsal.spoiler() is some(run) { card.append(spoiler(trick, run)) }
   card.push("=".repeat(width))
   card
 }

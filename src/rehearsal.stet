@@ -17,6 +17,10 @@ pub type Rehearsal {
   // The verdict is never out of date.
   claim @report == checker.check(@trick)
   claim if @report.verdict is :spoiled(run) { spoils(@trick, run) }
+  claim if @report.verdict is :certain {
+    every run: List<Int> { not spoils(@trick, run) }
+  }
+  claim (@report.verdict is :unplayable(_)) == not is_finished(@trick)
   // The limit is written out as NOTES.md gives it, so that the checker's can't drift.
   claim (@report.verdict is :unchecked)
     == (is_finished(@trick) and choices_to_follow(@trick, @trick.moves.size) > 500_000)
@@ -50,6 +54,24 @@ pub fn Rehearsal.shift_choice(edit self, index: Size, offset: Int) {
   @example[index] = first + (@example[index] - first + offset).floor_mod(last - first + 1)
 }
 
+// Choices that are known to spoil the trick. The checker looks for none in an unchecked trick, but
+// the example may happen to be one.
+pub fn Rehearsal.spoiler(self) -> List<Int>? {
+  claim if result is some(run) { spoils(@trick, run) }
+
+  // An example that fails is never passed over, whatever the verdict on a finished trick.
+  claim if is_finished(@trick) and spoils(@trick, @example) { result is not none }
+
+  match @report.verdict {
+    :spoiled(run) => run
+    :unchecked => {
+      packet = @trick.replay(@example) else panic("a finished trick can be played")
+      if @trick.finale.works(packet.layout) { none } else { @example }
+    }
+    :certain | :unplayable(_) => none
+  }
+}
+
 // Makes the spoiler the example, and goes back to the start. Returns false if there isn't one.
 pub fn Rehearsal.load_spoiler(edit self) -> Bool {
   // An unchecked trick's spoiler is its own example, whenever that fails.
@@ -65,8 +87,7 @@ pub fn Rehearsal.load_spoiler(edit self) -> Bool {
   // The example that's then played ends with a finale that fails.
   claim if result { spoils(@trick, @example) }
 
-  :spoiled(run) = @report.verdict else return false
-  @example = run
+  @example = @spoiler() else return false
   @step = 0
   true
 }

@@ -547,11 +547,12 @@ fn expect_edits_to_show(edits: [Edit]) {
     expect desk.app.rehearsal.trick == trick and desk.app.rehearsal.step == paper.line
     expect onlooker.moves_on(desk.frame()) == listing(trick)
 
+    fresh = rehearsal.Rehearsal.new(trick)
     verdict = checker.check(trick).verdict
-    expect screen.contains("\n {performer.word_for(verdict)}  {words.explanation(trick, verdict)}")
+    expect screen.contains("\n {performer.word_for(verdict)}  {words.explanation(fresh)}")
 
     preview = desk.press("p")
-    for line in cue_card.lines(rehearsal.Rehearsal.new(trick)) { expect preview.contains(line) }
+    for line in cue_card.lines(fresh) { expect preview.contains(line) }
     _ = desk.press(escape)
   }
 }

@@ -3,6 +3,7 @@ import ./checker { Verdict }
 import ./deal { Deal }
 import ./move { Action, Amount, Move }
 import ./packet { Layout }
+import ./rehearsal { Rehearsal }
 import ./trick { Finale, Flaw, Trick }
 
 pub fn ordinal(number: Int) -> Text {
@@ -156,14 +157,17 @@ pub table headline(verdict: Verdict) -> Str {
   :unplayable(_) => "UNFINISHED"
 }
 
-pub fn explanation(trick: Trick, verdict: Verdict) -> Text {
-  match verdict {
+pub fn explanation(rehearsal: Rehearsal) -> Text {
+  trick = rehearsal.trick
+  match rehearsal.report.verdict {
     :certain => match trick.run_count() {
       some(1) => "It works, and leaves nothing to the spectator."
       some(count) => "It works in all {count.with_commas()} ways that they can choose."
       none => "It works in all the billions of ways that they can choose."
     }
     :spoiled(_) => "Some choices make the finale fail."
+    :unchecked if rehearsal.spoiler() is not none =>
+      "Too many choices to follow, but this example fails."
     :unchecked => "There are too many choices to follow. It may or may not work."
     :unplayable(found) => flaw(trick, found)
   }

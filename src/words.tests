@@ -4,7 +4,7 @@ import ./move { Limits }
 import ./packet { Packet }
 import ./performer
 
-fn explained(trick: Trick) -> Text { explanation(trick, checker.check(trick).verdict) }
+fn explained(trick: Trick) -> Text { explanation(Rehearsal.new(trick)) }
 
 test "a certain trick says how many ways it can go" {
   expect explained(book.baby_hummer) == "It works in all 27 ways that they can choose."
@@ -114,7 +114,8 @@ test "an outcome is true of the cards, however five of them lie" {
 }
 
 test "a verdict promises no more than was checked" {
-  expect explanation(book.blank, :unchecked)
+  shuffle: Move = :deal(Deal { piles: 10, gather: :any_order })
+  expect explained(Trick { name: "", size: 10, moves: [shuffle], finale: :face_up(0) })
     == "There are too many choices to follow. It may or may not work."
 
   fixed = Trick { name: "", size: 3, moves: [:down_under], finale: :face_up(0) }
