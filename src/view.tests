@@ -677,3 +677,14 @@ test "an unchecked trick that no example spoils always may or may not work" {
     expect desk.press("r").contains("UNCHECKED  {may_work}") and desk.card().contains(may_work)
   }
 }
+
+test "naming a trick keeps the example that spoils it, and the step" {
+  var desk = Desk.new(Trick { ..ten_piles, finale: :chosen_at(6) })
+  expect desk.press(down + right + end).contains("Spoiled! Their card is 7th from the top.")
+  card = desk.card()
+
+  screen = desk.press("nTen Piles\r")
+  expect screen.starts_with(" Ten Piles") and screen.contains("at the finale")
+  expect screen.contains("Spoiled! Their card is 7th from the top.")
+  expect desk.card() == card.replace("My New Trick", "Ten Piles")
+}
