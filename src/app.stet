@@ -169,6 +169,10 @@ pub fn App.open(edit self, take trick: Trick) { @change_to(trick, 0) }
 
 // A blank name leaves the old one.
 pub fn App.rename(edit self, typed: Str) {
+  // Only the name changes, so the same choices end the same way.
+  claim @rehearsal.trick == Trick { ..old @rehearsal.trick, name: @rehearsal.trick.name }
+  claim @rehearsal.example == old @rehearsal.example and @rehearsal.step == old @rehearsal.step
+
   var trick = @rehearsal.trick
   name = unicode.trim(typed)
   if not name.is_empty() { trick.name = printf.replace_control_chars(name) }

@@ -463,11 +463,32 @@ const additions: List<(Text, Text, Move)> = [
   ("w", "Turn the whole packet", :turn_packet),
 ]
 
-type Edit = go_up | go_down | add(u8) | remove | earlier | later | shrink | open(u8) | undo
+type Edit =
+  | go_up
+  | go_down
+  | choose_next
+  | add(u8)
+  | remove
+  | earlier
+  | later
+  | shrink
+  | open(u8)
+  | name(Name)
+  | undo
+
+type Name = blank | mine | spelling
 type Edits = List<Edit> where it.size <= 12
 
 // A trick on paper, with a finger on one of its lines, and the sheets that it replaced.
-data Paper { trick: Trick, line: Int = 0, past: List<(Trick, Int)> = [] }
+// `shifts` has the line of each move whose choice was moved on from the middle one, once each time.
+data Paper { trick: Trick, line: Int = 0, past: List<(Trick, Int)> = [], shifts: List<Int> = [] }
+
+fn Paper.example(self) -> List<Int> {
+  List.filled_by(@trick.moves.size, index => {
+    (first, last) = @trick.moves[index].choice_range(@trick.size)
+    first + ((last - first) / 2 + @shifts.count(line => line == index + 1)) % (last - first + 1)
+  })
+}
 
 // Makes the edit, and returns the keys that make it on the screen.
 fn Paper.apply(edit self, change: Edit) -> Text {
@@ -481,6 +502,10 @@ fn Paper.apply(edit self, change: Edit) -> Text {
     :go_down => {
       line = min(line + 1, last + 1)
       down
+    }
+    :choose_next => {
+      @shifts.push(line)
+      right
     }
     :add(pick) => {
       (typed, _, move) = additions[pick % additions.size]
@@ -517,13 +542,26 @@ fn Paper.apply(edit self, change: Edit) -> Text {
       (trick, line) = (book.tricks[pick % book.tricks.size], 0)
       "b{pick % book.tricks.size + 1}" + if book.tricks.has(@trick) { "" } else { "y" }
     }
+    :name(:blank) => "n\r"
+    :name(name) => {
+      trick.name = if name is :mine { "Mine" } else { book.spelling.name }
+      "n{trick.name}\r"
+    }
     :undo => {
-      if @past.pop() is some(sheet) { (@trick, @line) = sheet }
+      if @past.pop() is some(sheet) {
+        (@trick, @line) = sheet
+        @shifts.clear()
+      }
+
       return "u"
     }
   }
 
-  if trick != @trick { @past.push((@trick, @line)) }
+  if trick != @trick {
+    @past.push((@trick, @line))
+    if change is not :name(_) { @shifts.clear() }
+  }
+
   (@trick, @line) = (trick, line)
   keys
 }
@@ -545,6 +583,7 @@ fn expect_edits_to_show(edits: [Edit]) {
     screen = desk.press(paper.apply(change))
     trick = paper.trick
     expect desk.app.rehearsal.trick == trick and desk.app.rehearsal.step == paper.line
+    expect desk.app.rehearsal.example == paper.example()
     expect onlooker.moves_on(desk.frame()) == listing(trick)
 
     fresh = rehearsal.Rehearsal.new(trick)
@@ -561,6 +600,11 @@ test "after any edits, the moves, the verdict and the cue card are the trick's a
   edits: Edits,
 ) {
   expect_edits_to_show(edits)
+}
+
+test "a choice outlasts naming, and no other edit or undo, even of just the name" {
+  next: Edit = each(:add(0), :remove, :earlier, :later, :shrink, :open(4), :name(:blank), :undo)
+  expect_edits_to_show([:go_down, :go_down, :choose_next, :name(:mine), next])
 }
 
 test "each key of the menu adds its move, at the start, in the middle and at the finale" {
