@@ -1,6 +1,7 @@
 # Notes
 
 ## Open questions
+None.
 
 ## Rules that must always hold
 1. No move loses or duplicates a card.
@@ -24,7 +25,7 @@
 - Past the limit on choices, the example still plays, but no other places are marked and no spoiler is looked for. While the example's choices fail the finale, whichever step is selected, it's the unchecked trick's spoiler: the screen and the cue card say "Too many choices to follow, but this example fails.", the card lists it, and `s` plays it from the start.
 - Every card and mark fits in a window of 80 by 24, where a whole deck leaves one or two rows for the moves. If a smaller window has no room for them all, it says so.
 - A list of places that's longer than 100 characters gives way to a count of them. They're all still marked.
-- After an edit, the example's spectator takes the middle choice at each move.
+- Naming a trick keeps its example and step. After any other edit, or an undo, the example's spectator takes the middle choice at each move.
 - No trick is kept between runs, so its cue card is its only record. That's printed on standard output, as the program ends.
 - Before a member's own trick goes, by quitting or for one from the book, `p` prints its cue card and quits, `y` goes ahead, and Esc keeps it with its step and example. Only the trick on the table is asked about, and not those that undo would bring back. Ctrl-C quits without asking.
 - A cue card carries its verdict, and a spoiling example if one is known. For a trick that can be spoiled, that's the checker's, whatever the example on the table is.

@@ -76,11 +76,14 @@ pub fn App.try_another_choice(edit self, offset: Int) {
   }
 }
 
-// Every edit comes through here, so that it's checked and can be undone.
+fn App.save_for_undo(edit self) { @past.push((Frozen.of(@rehearsal.trick), @rehearsal.step)) }
+
+// Every edit but naming comes through here, so that it's checked, starts a new example and can be
+// undone.
 fn App.change_to(edit self, take trick: Trick, step: Size) {
   @dialog = :closed
   if trick != @rehearsal.trick {
-    @past.push((Frozen.of(@rehearsal.trick), @rehearsal.step))
+    @save_for_undo()
     @rehearsal = Rehearsal.new(trick)
   }
 
@@ -173,10 +176,11 @@ pub fn App.rename(edit self, typed: Str) {
   claim @rehearsal.trick == Trick { ..old @rehearsal.trick, name: @rehearsal.trick.name }
   claim @rehearsal.example == old @rehearsal.example and @rehearsal.step == old @rehearsal.step
 
-  var trick = @rehearsal.trick
-  name = unicode.trim(typed)
-  if not name.is_empty() { trick.name = printf.replace_control_chars(name) }
-  @change_to(trick, @rehearsal.step)
+  @dialog = :closed
+  name = printf.replace_control_chars(unicode.trim(typed))
+  if name.is_empty() or name == @rehearsal.trick.name { return }
+  @save_for_undo()
+  @rehearsal.rename(name)
 }
 
 // Whether the trick would be lost by leaving or replacing it, since it isn't one of the book's.

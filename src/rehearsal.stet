@@ -38,6 +38,12 @@ fn middle_choice(move: Move, size: cards.PacketSize) -> Int {
   first + (last - first) / 2
 }
 
+// Checking again gives the same report, but it's what proves that the report isn't out of date.
+pub fn Rehearsal.rename(edit self, take name: Text) {
+  @trick.name = name
+  @report = checker.check(@trick)
+}
+
 pub fn Rehearsal.finale_step(self) -> Size { @trick.moves.size + 1 }
 
 pub fn Rehearsal.go_to(edit self, step: Size) {
