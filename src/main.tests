@@ -60,7 +60,8 @@ test "quitting with a trick of one's own offers its cue card" {
 
 test "p at the book's question prints one's own trick, and not the book's" {
   card = cue_card.lines(rehearsal.Rehearsal.new(Trick { ..book.blank, name: "My Best" }))
-  printed = printed_after("b7nMy Best\rb1yub2p")
+  too_late = each("", "y")
+  printed = printed_after("b7nMy Best\rb1yub2p{too_late}")
   expect printed.ends_with(card.join("\n") + "\n") and not printed.contains("Twenty-One")
 }
 
