@@ -1,7 +1,7 @@
 # Notes
 
 ## Open questions
-None.
+- Should the book put the example back on the middle choices when it opens the very trick that's on the table? The notebook's ticket takes it that it does, but it has always kept the example there, and still does. The notebook always goes back to the middle choices.
 
 ## Rules that must always hold
 1. No move loses or duplicates a card.
@@ -11,7 +11,11 @@ None.
 5. The places marked for the chosen card are all the places where it could be, and no others.
 6. The verdict on the screen and on the cue card is about the trick as it stands now.
 7. The cards and words on the screen and the cue card tell of the trick that was checked. A member who follows them by hand gets the same result.
-8. Neither the book nor `q` takes away a member's own trick without asking first. A trick is their own if it differs in any way from each of the book's.
+8. Quitting by `q`, the book and the notebook never take away a member's only copy of a trick without asking first. The trick on the table is the only copy if it differs in any way from each of the book's, and from each that's in the notebook at that moment.
+9. A kept trick comes back exactly as it was kept, until someone agrees to replace or remove it, even if the toy is stopped while it's keeping one.
+10. The toy never says that a trick is kept unless it's really in the notebook.
+11. A damaged file is never opened as a trick, written over or removed, and never stops another trick from being opened or kept.
+12. The toy reads and writes the notebook's folder, and nothing else. Editing and undo never change it.
 
 ## Other rules
 - A packet has 2 to 52 cards and starts face down. A deal has 2 to 10 piles.
@@ -26,7 +30,16 @@ None.
 - Every card and mark fits in a window of 80 by 24, where a whole deck leaves one or two rows for the moves. If a smaller window has no room for them all, it says so.
 - A list of places that's longer than 100 characters gives way to a count of them. They're all still marked.
 - Naming a trick keeps its example and step. After any other edit, or an undo, the example's spectator takes the middle choice at each move.
-- No trick is kept between runs, so its cue card is its only record. That's printed on standard output, as the program ends.
-- Before a member's own trick goes, by quitting or for one from the book, `p` prints its cue card and quits, `y` goes ahead, and Esc keeps it with its step and example. Only the trick on the table is asked about, and not those that undo would bring back. Ctrl-C quits without asking.
+- The cue card is printed on standard output, as the program ends. Its screen warns if the trick is the only copy, and takes `k`, which comes back to that screen. If the trick has left the notebook since the screen opened, the first Enter only brings up the warning.
+- Before the only copy of a trick goes, by quitting or for one from the book or the notebook, `k` keeps it and goes ahead, `p` prints its cue card and quits, `y` goes ahead, and Esc goes back to the table, with its step and example. So does a `k` that ends without keeping it. If the notebook can't be read, the toy asks. Only the trick on the table is asked about, and not those that undo would bring back. Ctrl-C quits without asking.
 - A cue card carries its verdict, and a spoiling example if one is known. For a trick that can be spoiled, that's the checker's, whatever the example on the table is.
 - A cue card that can't be printed, as on a full disk, is shown on standard error, and the program exits with 1.
+- `k` keeps the name, size, moves and finale, whatever the name or verdict, and leaves the step, the example and undo alone. The folder is made then, if it's missing. A trick that's there already isn't kept twice.
+- If a different trick has exactly that name, capitals included, `y` replaces it, `n` takes another name and tries again, and Esc keeps nothing. That naming can be undone like any other, and a blank name asks again.
+- A `y` is only for the trick that was asked about. If another toy has changed that one meanwhile, keeping asks again, and removing says so and removes nothing.
+- A toy waits up to five seconds for another to finish changing the notebook, and then says that it's busy.
+- The list is alphabetical, ignoring capitals and accents. It's read when it opens, and when it comes back after a question.
+- Enter and `x` go by what the selected trick's file holds by then, and say so if the trick has gone. So if `k` replaces the very trick that's being opened, it's the new one that opens.
+- Anything in the folder that isn't a trick that the keys could make counts as damaged, including a link, a subfolder or some other document. Names that begin with a dot are passed over. The list counts the damaged files, and names the first.
+- A trick's name is the one inside its file, so files may be renamed or copied in. If two then have one name, both are listed, and `y` replaces or removes just the one that the question describes.
+- A name that's too long for a row of the list, or for a message, ends in "…" there. It's kept whole.
