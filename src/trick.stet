@@ -1,5 +1,6 @@
 // A trick is a packet, some moves and a finale. A *run* of it is a list with a choice for each move
 // so far.
+import json { Json }
 import ./cards { PacketSize, deck_size }
 import ./move { Count, Move }
 import ./packet { Layout, Packet }
@@ -38,6 +39,9 @@ fn Finale.cards_needed(self) -> Int {
 }
 
 pub data Trick { name: Text, size: PacketSize, moves: List<Move>, finale: Finale }
+
+// The notebook's files spell out the names of these fields, and of all the fields and cases below.
+pub Trick is Json { is_saved = true }
 
 // Why a trick can't be performed at all. `moves_before` it can be, and if that's all of them, the
 // finale is at fault.

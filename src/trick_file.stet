@@ -1,0 +1,38 @@
+// The text of a trick's file in the notebook, and what that file is called.
+import json
+import printf
+import unicode
+import ./trick { Trick }
+
+// How much of a trick's name goes into its file's. Disks limit the length of a file's name.
+const stem_bytes = 40
+
+// Whether the keys could make this trick. Its type covers the ranges of all its numbers.
+pub fn is_allowed(trick: Trick) -> Bool {
+  not trick.name.is_empty()
+    and trick.name == printf.replace_control_chars(unicode.trim(trick.name))
+    and trick.moves.all(move => {
+      not (move is :counted(_, :between(limits)) and limits.least == limits.most)
+    })
+}
+
+// No newline follows the closing brace, so a file that has lost even one byte is seen to be short.
+pub fn encode(trick: Trick) -> Text { json.pretty(json.encode(trick)) }
+
+// Returns none if the file is damaged.
+pub fn decode(contents: [u8]) -> Trick? {
+  trick = json.decode_saved<Trick>(contents) catch _ { return none }
+  if is_allowed(trick) { trick } else { none }
+}
+
+// A file's name only helps a member to find it, so it keeps to characters that any disk takes.
+// `number` tells apart the tricks whose names come out alike.
+pub fn name_for(trick: Trick, number: Int) -> Text {
+  var plain = ""
+  for byte in trick.name.lower_ascii().bytes {
+    plain.push_char(if byte.is_letter() or byte.is_digit() { Char(byte) } else { ' ' })
+  }
+
+  stem = plain.trim().first_bytes(stem_bytes).words().list().join("-")
+  "{if stem.is_empty() { "trick" } else { stem }}-{number}.txt"
+}
