@@ -19,6 +19,13 @@ pub fn is_allowed(trick: Trick) -> Bool {
 // No newline follows the closing brace, so a file that has lost even one byte is seen to be short.
 pub fn encode(trick: Trick) -> Text { json.pretty(json.encode(trick)) }
 
+// Whether a trick's file could start with these bytes. An editor may add spaces or a byte-order
+// mark.
+pub fn may_begin_with(start: [u8]) -> Bool {
+  first = (start.strip_prefix("\u{feff}") else start).trim_start().first()
+  first is none or first == '{'
+}
+
 // Returns none if the file is damaged.
 pub fn decode(contents: [u8]) -> Trick? {
   trick = json.decode_saved<Trick>(contents) catch _ { return none }

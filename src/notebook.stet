@@ -1,0 +1,111 @@
+// The folder where tricks are kept, a file for each. Other toys may share it, so nothing about it
+// is remembered from one call to the next.
+import io
+import json
+import text_search
+import ./trick { Trick }
+import ./trick_file
+
+// How long to wait while another toy changes the notebook. The screen is frozen meanwhile.
+const patience = 5s
+
+// There's no folder if none was named, and the user has no data folder either.
+pub data Notebook { folder: Path? }
+
+// A kept trick, and the name of its file.
+pub data Page { file: Text, trick: Trick }
+
+// The pages are in alphabetical order. `damaged` names the files that aren't pages.
+pub data Contents { pages: List<Page> = [], damaged: List<Text> = [] }
+
+pub type Outcome = kept | name_is_taken(by: Page)
+
+// Why the notebook couldn't be used, in words that are short enough for the footer.
+pub data Trouble { why: Text }
+
+fn trouble(error: io.Error) -> Trouble {
+  Trouble {
+    why: match error.reason {
+      :not_folder | :exists => "a file is in the way of the notebook's folder"
+      :denied => "permission was denied"
+      :full => "the disk is full"
+      :busy => "the notebook is busy, so try again"
+      else => "{error.reason}"
+    },
+  }
+}
+
+fn Notebook.path(self) -> Path {
+  @folder else fail Trouble { why: "no folder was named, and you have no home folder" }
+}
+
+pub fn Notebook.contents(self) -> Contents {
+  path = @path()
+  contents_of(io.Folder.open_to_read(path)) catch error {
+    if error.reason is :missing { Contents {} } else { fail trouble(error) }
+  }
+}
+
+fn contents_of(folder: io.Folder) -> Contents {
+  var contents = Contents {}
+  for file in folder.list_names() {
+    // Hidden files include the unfinished saves of toys that are running, or were stopped.
+    if file.starts_with(".") { continue }
+
+    found = trick_in(folder, file) catch error {
+      if error.reason is :missing { continue }  // Another toy has just removed it.
+      none
+    }
+
+    match found {
+      some(trick) => contents.pages.push(Page { file, trick })
+      none => contents.damaged.push(file)
+    }
+  }
+
+  contents.pages.sort_by(page => text_search.fold(page.trick.name))
+  contents
+}
+
+fn trick_in(folder: io.Folder, file: Str) -> Trick? {
+  // A member may name a folder that has their videos in it too, and those needn't be read whole.
+  if folder.open(file).read_exact(0, 16) is some(start) and not trick_file.may_begin_with(start) {
+    return none
+  }
+
+  trick_file.decode(folder.read(file, json.max_size))
+}
+
+// Puts the trick in the notebook, unless another has its name. That one is replaced only if it's
+// still just the page that the member has `agreed` to replace.
+pub fn Notebook.keep(self, trick: Trick, agreed: Page? = none) -> Outcome {
+  require trick_file.is_allowed(trick)
+
+  path = @path()
+  keep_in(io.Folder.open_or_create(path), trick, agreed) catch error { fail trouble(error) }
+}
+
+fn keep_in(folder: io.Folder, trick: Trick, agreed: Page?) -> Outcome {
+  _lock = folder.lock(patience)
+  namesakes = contents_of(folder).pages.filter(page => page.trick.name == trick.name)
+  if namesakes.any(page => page.trick == trick) {
+    // The toy that put it there may have been stopped before it was safe on the disk.
+    folder.sync()
+  } else if agreed is some(page) and namesakes.has(page) {
+    folder.save(page.file, trick_file.encode(trick))
+  } else if namesakes.first() is some(page) {
+    return :name_is_taken(page)
+  } else {
+    folder.save_new(free_name(folder, trick), trick_file.encode(trick))
+  }
+
+  :kept
+}
+
+// Some disks ignore capitals, so a name that differs only by those isn't free.
+fn free_name(folder: io.Folder, trick: Trick) -> Text {
+  taken = Set.of(folder.list_names().map(file => file.lower_ascii()))
+  var number = 1
+  while taken.has(trick_file.name_for(trick, number)) { number += 1 }
+  trick_file.name_for(trick, number)
+}

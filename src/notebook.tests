@@ -1,0 +1,140 @@
+import file_details
+import system { FakeDisk, FakeLog }
+import ./book
+
+with Fs, Disk, FileInfo, FileControl = FakeDisk.new(), Log = FakeLog.new()
+
+const ours = Trick { ..book.blank, name: "Ours" }
+const theirs = Trick { ..ours, size: 9 }
+
+fn club() -> Notebook { Notebook { folder: "club/tricks" } }
+
+fn tricks() -> List<Trick> { club().contents().pages.map(page => page.trick) }
+
+fn names() -> List<Text> { tricks().map(trick => trick.name) }
+
+fn taken_by(trick: Trick, agreed: Page? = none) -> Page {
+  :name_is_taken(page) = club().keep(trick, agreed) else panic("it didn't ask")
+  page
+}
+
+test "the folder is made when a trick is first kept, and a trick is only kept once" {
+  expect club().contents() == Contents {} and not io.exists("club")
+  expect club().keep(ours) == :kept and club().keep(ours) == :kept
+  expect tricks() == [ours] and Fs.files.keys() == ["club/tricks/ours-1.txt"]
+}
+
+test "tricks are listed alphabetically, whatever their capitals and accents" {
+  for name in ["zebra", "Fifteen", "Émile", "almost", "Zoë"] {
+    _ = club().keep(Trick { ..ours, name })
+  }
+
+  expect names() == ["almost", "Émile", "Fifteen", "zebra", "Zoë"]
+}
+
+test "names that differ at all are kept apart, even on a disk that ignores capitals" {
+  Fs.ignores_case = each(false, true)
+  long = "z".repeat(300)
+  odd: List<Text> = ["../up", "a/b", "A/B", "a b", ".", "♠", "♥", "é", "e\u{301}", long, "{long}z"]
+  for name in odd { expect club().keep(Trick { ..ours, name }) == :kept }
+  expect names().sorted() == odd.sorted()
+  expect io.list_names("club/tricks").size == odd.size and Fs.files.size == odd.size
+}
+
+test "a different trick with the same name is replaced only by agreement" {
+  _ = club().keep(ours)
+  page = taken_by(theirs)
+  expect page.trick == ours and tricks() == [ours]
+  expect club().keep(theirs, page) == :kept and tricks() == [theirs]
+}
+
+test "agreeing to replace one trick isn't agreeing to replace what has taken its place" {
+  _ = club().keep(ours)
+  third = Trick { ..ours, size: 10 }
+  page = taken_by(third)
+  _ = club().keep(theirs, page)
+  expect taken_by(third, page).trick == theirs and tricks() == [theirs]
+
+  io.save("club/tricks/{page.file}", "\{")
+  expect club().keep(third, page) == :kept and tricks() == [third]
+  expect io.read_text("club/tricks/{page.file}") == "\{"
+}
+
+test "a file that's copied in is a page too, and only one of two namesakes is replaced" {
+  _ = club().keep(ours)
+  io.save(
+    "club/tricks/x",
+    each("", "\u{feff}", "\r\n", " ".repeat(20).bytes) + trick_file.encode(theirs),
+  )
+  expect club().keep(theirs) == :kept and tricks() == [ours, theirs]
+
+  third = Trick { ..ours, size: 10 }
+  expect club().keep(third, taken_by(third)) == :kept and tricks() == [third, theirs]
+}
+
+type Damage = cut_short | emptied | not_text | unreadable | made_a_folder | made_a_link
+
+test "a damaged file is named, is left alone, and gets in no trick's way" {
+  _ = club().keep(book.nearly)
+  _ = club().keep(ours)
+  path: Path = "club/tricks/ours-1.txt"
+  whole = io.read(path)
+  match each(Damage.all) {
+    :cut_short => io.save(path, whole[..whole.size / 2])
+    :emptied => io.save(path, "")
+    :not_text => io.save(path, List.filled(100, u8(0xff)))
+    :unreadable => Fs.denied = ["club/tricks/ours-1.txt"]
+    :made_a_folder => {
+      io.remove(path)
+      io.make_folders(path)
+    }
+    :made_a_link => {
+      io.rename(path, "club/elsewhere")
+      file_details.make_symlink("../elsewhere", path)
+    }
+  }
+
+  before = copy Fs.files
+  expect club().contents().damaged == ["ours-1.txt"] and tricks() == [book.nearly]
+  expect club().keep(theirs) == :kept and tricks() == [book.nearly, theirs]
+  expect club().contents().damaged == ["ours-1.txt"]
+  for file, contents in before { expect Fs.files[file] == contents }
+}
+
+test "hidden files aren't damage" {
+  Fs.files["club/tricks/.DS_Store"] = [0]
+  expect club().contents() == Contents {}
+}
+
+test "a file in the folder's place is reported, and left alone" {
+  file = each("club", "club/tricks")
+  Fs.files[file] = ['x']
+  why = "a file is in the way of the notebook's folder"
+  expect club().contents() fails Trouble { why }
+  expect club().keep(ours) fails Trouble { why }
+  expect Fs.files[file] == ['x']
+}
+
+test "a full disk is reported, and the trick that was to be replaced stays" {
+  _ = club().keep(ours)
+  page = taken_by(theirs)
+  Fs.free_bytes = 0
+  expect club().keep(theirs, page) fails Trouble { why: "the disk is full" }
+  expect club().contents() == Contents { pages: [page] }
+}
+
+test "a toy that's stuck with the notebook doesn't freeze the others for good" {
+  _ = club().keep(ours)
+  _lock = io.lock("club/tricks/")
+  expect club().keep(book.blank) fails Trouble { why: "the notebook is busy, so try again" }
+  expect tricks() == [ours]
+}
+
+test "a trick that was called kept outlasts a power cut, even after a try that failed" {
+  Fs.failing_changes = [each(0..12)]
+  _ = club().keep(ours) catch _ { :kept }
+  Fs.failing_changes = []
+  expect club().keep(ours) == :kept
+  Disk.restart(each(0..10))
+  expect tricks() == [ours]
+}
