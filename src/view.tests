@@ -1,9 +1,9 @@
-// A Session runs the view with no terminal.
 import ./book
 import ./cards
 import ./checker
 import ./cue_card
 import ./deal { Deal }
+import ./desk { Desk, down, end, escape, left, right, up }
 import ./model { Held }
 import ./move { Limits, Move }
 import ./onlooker
@@ -13,32 +13,8 @@ import ./trick { Trick }
 import ./words
 import ./rehearsal
 
-const up = "\x1b[A"
-const down = "\x1b[B"
-const right = "\x1b[C"
-const left = "\x1b[D"
-const escape = "\x1b"
-const end = "\x1b[F"
-
 const example_fails = "Too many choices to follow, but this example fails."
 const may_work = "There are too many choices to follow. It may or may not work."
-
-type Desk { app: App, session: ui.Session }
-
-fn Desk.new(trick: Trick) -> Desk {
-  Desk { app: App.new(trick), session: ui.Session.new((80, 24)) }
-}
-
-fn Desk.frame(edit self) -> tui.Frame {
-  edit app = @app
-  @session.render((edit provider) => with ui.View = edit provider { show(edit app) })
-}
-
-// Types the keys, and returns the text on the screen.
-fn Desk.press(edit self, typed: Str) -> Text {
-  @session.send_keys(typed, uses_alt: false)
-  @frame().text()
-}
 
 fn Desk.wait(edit self, steps: Int) -> Text {
   for _ in 0..steps {
