@@ -1,9 +1,12 @@
 // The state of the interface, and what the user can do to it.
+part keeping
+
 import printf
 import unicode
 import ./book
 import ./form { Line, Nudge }
 import ./move { Move }
+import ./notebook { Notebook, Page }
 import ./rehearsal { Rehearsal }
 import ./trick { Trick }
 
@@ -17,12 +20,15 @@ pub type Dialog =
   | help
   | cue_card
   | leaving
+  | name_is_taken(by: Page)
+  | renaming(Text)
 
 // A line that's being set up. The trick doesn't change until it's accepted.
 pub data Draft { line: Line, is_new: Bool, row: Size = 0 }
 
 pub data App {
   rehearsal: Rehearsal,
+  notebook: Notebook,
   // The trick and its selected step before each edit, for undo.
   past: List<(Frozen<Trick>, Size)> = [],
   dialog: Dialog = :closed,
@@ -34,7 +40,9 @@ pub data App {
   wants_cue_card: Bool = false,
 }
 
-pub fn App.new(take trick: Trick) -> App { App { rehearsal: Rehearsal.new(trick) } }
+pub fn App.new(take trick: Trick, take notebook: Notebook) -> App {
+  App { rehearsal: Rehearsal.new(trick), notebook }
+}
 
 // Plays on from this step, or from the start if this is the finale.
 pub fn App.play(edit self) {

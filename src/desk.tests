@@ -2,6 +2,7 @@
 import extra/term_ui as ui
 import extra/tui
 import ./app { App }
+import ./notebook { Notebook }
 import ./trick { Trick }
 import ./view
 
@@ -12,10 +13,13 @@ pub const left = "\x1b[D"
 pub const escape = "\x1b"
 pub const end = "\x1b[F"
 
+// Every desk has this notebook, on the test's own disk.
+pub fn club() -> Notebook { Notebook { folder: "club" } }
+
 pub data Desk { app: App, session: ui.Session }
 
 pub fn Desk.new(trick: Trick) -> Desk {
-  Desk { app: App.new(trick), session: ui.Session.new((80, 24)) }
+  Desk { app: App.new(trick, club()), session: ui.Session.new((80, 24)) }
 }
 
 pub fn Desk.frame(edit self) -> tui.Frame {

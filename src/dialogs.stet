@@ -1,13 +1,17 @@
 // The boxes that open over the table.
+part notebook_dialogs
+
 import extra/term_ui as ui
 import extra/tui { Style }
-import ./app { App, Draft }
+import ./app { App, Draft, quoted_name }
 import ./book
 import ./cue_card
 import ./deal { Deal }
-import ./keys { hints, is_typed }
+import ./keys { hints, is_typed, notice }
 import ./move { Move }
+import ./notebook { Page }
 import ./trick { Trick }
+import ./words
 
 const width: ui.Length = :fixed(cue_card.width + 6)
 
@@ -36,6 +40,7 @@ const key_guide = [
   ("[ ]", "Make this move earlier, or later"),
   ("u", "Undo the last change"),
   ("n", "Name the trick"),
+  ("k", "Keep the trick in the notebook"),
   ("b", "Open a trick from the book, or start a new one"),
   ("p", "See the cue card, and print it"),
   ("q", "Quit"),
@@ -52,6 +57,8 @@ pub fn show(edit app: App) {
     :help => help(edit app)
     :cue_card => preview(edit app)
     :leaving => confirm_leaving(edit app)
+    :name_is_taken(page) => confirm_overwriting(edit app, page)
+    :renaming(_) => rename_and_keep(edit app)
   }
 }
 

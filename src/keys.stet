@@ -18,3 +18,8 @@ pub fn hints(pairs: [(Str, Str)]) {
 
   ui.styled_text(runs)
 }
+
+// Shows the reply to the last key, if there is one.
+pub fn notice(reply: Str) {
+  if not reply.is_empty() { ui.text(reply, style: Style { bold: true, reverse: true }) }
+}

@@ -1,24 +1,36 @@
-// cardtricks
+// cardtricks [FOLDER]
 //
 // A table for rehearsing self-working card tricks.
 import cli
 import io
 import screen_io { ScreenIo }
+import settings
 import terminal
 import extra/term_ui as ui
 import ./app { App }
 import ./book
 import ./cue_card
+import ./notebook { Notebook }
 import ./view
 
 // Invent self-working card tricks, and see whether a spectator can spoil them.
-data Options is cli.Cli {}
+data Options {
+  notebook: cli.File?,  // where tricks are kept, if not in your own data folder
+}
+
+Options is cli.Cli { notebook as "FOLDER" }
 
 // How long the program has to finish after a signal such as SIGTERM.
 const time_to_stop = 5s
 
 // Every command is a single key, so the terminal keeps the mouse, and Esc never begins an Alt key.
 const options = ui.Options { uses_mouse: false, uses_alt: false }
+
+fn usual_folder() -> Path? {
+  settings.path("XDG_DATA_HOME/cardtricks")
+    else settings.path("LOCALAPPDATA/cardtricks")
+    else settings.path("HOME/.local/share/cardtricks")
+}
 
 // Takes over the terminal, runs the view until it ends, and then puts the terminal back. Standard
 // output is left for the cue card, so that it can be piped to a printer.
@@ -37,13 +49,14 @@ fn run_on_screen(edit app: App) -> ui.Ending {
 }
 
 fn main() -> u8 {
-  // A cue card is a trick's only record, so one that can't be printed goes to standard error.
+  // A cue card may be a trick's only record, so one that can't be printed goes to standard error.
   claim after io.write_stdout(card) failed _ {
     any io.print_error(shown) returned _ { shown.bytes == card }
   }
 
-  _ = cli.read<Options>("cardtricks") catch e { return cli.report(e) }
-  var app = App.new(book.nine_cards)
+  given = cli.read<Options>("cardtricks") catch e { return cli.report(e) }
+  folder = given.notebook?.path() else usual_folder()
+  var app = App.new(book.nine_cards, Notebook { folder })
   ending = run_on_screen(edit app) catch e {
     return io.report(1, "cardtricks: can't use the terminal: {e}")
   }

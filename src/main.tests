@@ -1,11 +1,12 @@
 // These tests run the real main on a fake terminal. Time is simulated, so waiting takes no time.
 import sockets { FakeSignals }
-import system { FakeEnv, FakeLog, FakeStdin, FakeStdout }
+import system { FakeDisk, FakeEnv, FakeLog, FakeStdin, FakeStdout }
 import unix { FakeTerminal }
 import ./trick { Trick }
 import ./rehearsal
 
 with Env = FakeEnv.new(),
+  Fs, Disk, FileInfo, FileControl = FakeDisk.new(),
   Log = FakeLog.new(),
   Signals = FakeSignals.new(),
   Stdin = FakeStdin { input: [], stays_open: true },
@@ -72,4 +73,27 @@ test "the whole card is printed, for the trick as it was last edited" {
   }))
 
   expect printed_after("b2\x1b[B\x1b[Bxp\r").ends_with(card.join("\n") + "\n")
+}
+
+test "the notebook is the folder that's named, or else in the user's data folder" {
+  (arguments, variables, folder) = each(
+    ("club", "HOME XDG_DATA_HOME", "club"),
+    ("", "HOME XDG_DATA_HOME", "XDG_DATA_HOME/cardtricks"),
+    ("", "HOME LOCALAPPDATA", "LOCALAPPDATA/cardtricks"),
+    ("", "HOME", "HOME/.local/share/cardtricks"),
+  )
+
+  Env.arguments = arguments.words().map(word => copy word)
+  for name in variables.words() { Env.vars[name] = "/here/{name}" }
+  _ = printed_after("kq")
+  expect Fs.files.keys() == ["{folder}/three-piles-twice-1.txt"]
+}
+
+test "the toy works without a home folder, and says why it can't keep a trick" {
+  if each(false, true) { Env.vars["HOME"] = "" }
+  run_as_written()
+  Stdin.after(1s, "k")
+  Stdin.after(2s, "q")
+  expect main() == 0 and Fs.files.is_empty()
+  expect Stdout.out.contains("Couldn't keep it: no folder was named")
 }

@@ -1,10 +1,9 @@
 // What the screen shows, and what each key does.
 import extra/term_ui as ui
-import extra/tui { Style }
 import ./app { App }
 import ./board
 import ./dialogs
-import ./keys { hints, is_typed }
+import ./keys { hints, is_typed, notice }
 
 // How long each step stays on the screen while an example plays.
 const pace = 2s
@@ -22,6 +21,7 @@ pub fn show(edit app: App) {
   footer(app)
   rehearsing_keys(edit app)
   editing_keys(edit app)
+  if is_typed('k') { app.keep() }
   if is_typed('?') { app.dialog = :help }
   if is_typed('p') { app.dialog = :cue_card }
   if is_typed('q') {
@@ -39,7 +39,7 @@ fn footer(app: App) {
   }
 
   if not app.notice.is_empty() {
-    ui.text(app.notice, style: Style { bold: true, reverse: true })
+    notice(app.notice)
   } else if app.is_playing {
     hints([("Playing…", "press Space to pause")])
   } else {
@@ -47,16 +47,17 @@ fn footer(app: App) {
       ("↑↓", "step"),
       ("←→", "other choice"),
       ("Space", "play"),
-      ("r", "random spectator"),
-      ("s", "show spoiler"),
+      ("r", "random"),
+      ("s", "spoiler"),
+      ("a", "add"),
+      ("Enter", "change"),
     ])
   }
 
   hints([
-    ("a", "add"),
-    ("Enter", "change"),
     ("x", "remove"),
     ("u", "undo"),
+    ("k", "keep"),
     ("b", "book"),
     ("p", "cue card"),
     ("?", "help"),

@@ -1,9 +1,11 @@
+import system { FakeDisk, FakeLog }
+import extra/tui
 import ./book
 import ./cards
 import ./checker
 import ./cue_card
 import ./deal { Deal }
-import ./desk { Desk, down, end, escape, left, right, up }
+import ./desk { Desk, club, down, end, escape, left, right, up }
 import ./model { Held }
 import ./move { Limits, Move }
 import ./onlooker
@@ -12,6 +14,8 @@ import ./samples { Sample }
 import ./trick { Trick }
 import ./words
 import ./rehearsal
+
+with Fs, Disk, FileInfo, FileControl = FakeDisk.new(), Log = FakeLog.new()
 
 const example_fails = "Too many choices to follow, but this example fails."
 const may_work = "There are too many choices to follow. It may or may not work."
@@ -31,7 +35,7 @@ fn screen_after(trick: Trick, typed: Str) -> Text {
 }
 
 test "the title is one unbroken bar" {
-  var app = App.new(book.blank), session = ui.Session.new((80, 24))
+  var app = App.new(book.blank, club()), session = ui.Session.new((80, 24))
   frame = session.render((edit provider) => with ui.View = edit provider { show(edit app) })
   expect frame.runs()[0].all(run => run.style.reverse)
 }
@@ -184,7 +188,7 @@ test "a name may have any letters in it, and a blank one changes nothing" {
 }
 
 test "a name can't put control codes on the cue card" {
-  var app = App.new(book.blank)
+  var app = App.new(book.blank, club())
   app.rename("Red\x1b[31m\x07")
   expect not app.rehearsal.trick.name.bytes.any(byte => byte < ' ')
 }
@@ -642,7 +646,7 @@ test "a free deal or turn says \"one or more\" in the list, in its form and on t
 }
 
 test "a random spectator may make any choice, at each move" {
-  var app = App.new(Trick { ..book.nine_cards, size: 3 }), examples = Set<List<Int>>()
+  var app = App.new(Trick { ..book.nine_cards, size: 3 }, club()), examples = Set<List<Int>>()
   for _ in 0..200 {
     app.play_random_spectator()
     examples.add(app.rehearsal.example)
