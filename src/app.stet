@@ -1,12 +1,12 @@
 // The state of the interface, and what the user can do to it.
-part keeping
+part browsing, keeping
 
 import printf
 import unicode
 import ./book
 import ./form { Line, Nudge }
 import ./move { Move }
-import ./notebook { Notebook, Page }
+import ./notebook { Contents, Notebook, Page }
 import ./rehearsal { Rehearsal }
 import ./trick { Trick }
 
@@ -15,13 +15,20 @@ pub type Dialog =
   | move_menu
   | form(Draft)
   | book
-  | replacing(by: Trick)
   | naming(Text)
   | help
   | cue_card
-  | leaving
-  | name_is_taken(by: Page)
-  | renaming(Text)
+  | leaving(Departure)
+  | name_is_taken(by: Page, Sequel)
+  | renaming(Text, Sequel)
+  | notebook(Listing)
+  | no_notebook(why: Text)
+
+// A way for the trick on the table to go.
+pub type Departure = quit | book(Trick) | notebook(Page)
+
+// What follows once a trick has been kept.
+pub type Sequel = stay | depart(Departure)
 
 // A line that's being set up. The trick doesn't change until it's accepted.
 pub data Draft { line: Line, is_new: Bool, row: Size = 0 }
@@ -36,6 +43,7 @@ pub data App {
   is_playing: Bool = false,
   // A reply to the last key, such as why it did nothing.
   notice: Text = "",
+  is_quitting: Bool = false,
   // Whether to print the cue card once the screen has closed.
   wants_cue_card: Bool = false,
 }
@@ -172,12 +180,6 @@ pub fn App.shift_move(edit self, offset: Nudge) {
   @change_to(trick, other + 1)
 }
 
-pub fn App.pick_from_book(edit self, take trick: Trick) {
-  if @has_own_trick() { @dialog = :replacing(trick) } else { @open(trick) }
-}
-
-pub fn App.open(edit self, take trick: Trick) { @change_to(trick, 0) }
-
 // A blank name leaves the old one.
 pub fn App.rename(edit self, typed: Str) {
   // Only the name changes, so the same choices end the same way.
@@ -190,6 +192,3 @@ pub fn App.rename(edit self, typed: Str) {
   @save_for_undo()
   @rehearsal.rename(name)
 }
-
-// Whether the trick would be lost by leaving or replacing it, since it isn't one of the book's.
-pub fn App.has_own_trick(self) -> Bool { not book.tricks.has(@rehearsal.trick) }

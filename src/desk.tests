@@ -11,10 +11,17 @@ pub const down = "\x1b[B"
 pub const right = "\x1b[C"
 pub const left = "\x1b[D"
 pub const escape = "\x1b"
+pub const home = "\x1b[H"
 pub const end = "\x1b[F"
 
 // Every desk has this notebook, on the test's own disk.
 pub fn club() -> Notebook { Notebook { folder: "club" } }
+
+pub fn kept() -> List<Trick> { club().contents().pages.map(page => page.trick) }
+
+pub fn put(tricks: [Trick]) {
+  for trick in tricks { expect club().keep(trick) == :kept }
+}
 
 pub data Desk { app: App, session: ui.Session }
 

@@ -1,9 +1,10 @@
 // The boxes that open over the table.
 part notebook_dialogs
 
+import printf
 import extra/term_ui as ui
 import extra/tui { Style }
-import ./app { App, Draft, quoted_name }
+import ./app { App, Departure, Draft, Listing, Sequel, quoted_name }
 import ./book
 import ./cue_card
 import ./deal { Deal }
@@ -41,6 +42,7 @@ const key_guide = [
   ("u", "Undo the last change"),
   ("n", "Name the trick"),
   ("k", "Keep the trick in the notebook"),
+  ("o", "Open a trick from the notebook"),
   ("b", "Open a trick from the book, or start a new one"),
   ("p", "See the cue card, and print it"),
   ("q", "Quit"),
@@ -52,13 +54,14 @@ pub fn show(edit app: App) {
     :move_menu => choose_move(edit app)
     :form(draft) => form(edit app, draft)
     :book => choose_trick(edit app)
-    :replacing(trick) => confirm_replacing(edit app, trick)
     :naming(_) => name_trick(edit app)
     :help => help(edit app)
     :cue_card => preview(edit app)
-    :leaving => confirm_leaving(edit app)
-    :name_is_taken(page) => confirm_overwriting(edit app, page)
-    :renaming(_) => rename_and_keep(edit app)
+    :leaving(departure) => confirm_leaving(edit app, departure)
+    :name_is_taken(page, sequel) => confirm_overwriting(edit app, page, sequel)
+    :renaming(_, sequel) => rename_and_keep(edit app, sequel)
+    :notebook(listing) => list_notebook(edit app, listing)
+    :no_notebook(why) => explain_no_notebook(edit app, why)
   }
 }
 
@@ -110,22 +113,11 @@ fn choose_trick(edit state: App) {
     for index, trick in book.tricks {
       digit = Char(u8('1' + index))
       hints([("{digit} ", "{trick.name.pad_end(40)}{trick.size} cards")])
-      if is_typed(digit) { app.pick_from_book(trick) }
+      if is_typed(digit) { app.ask_or_depart(:book(trick)) }
     }
 
     ui.separator()
     hints([("Esc", "never mind")])
-  })
-}
-
-// The keys come first, where a name that's too long for the screen can't hide them.
-fn confirm_replacing(edit state: App, trick: Trick) {
-  closable(edit state, "Replace your trick?", (edit app) => {
-    hints([("p", "print yours and quit"), ("y", "open the book's"), ("Esc", "keep yours")])
-    ui.separator()
-    ui.text("\"{app.rehearsal.trick.name}\" isn't saved. Its cue card is the way to keep it.")
-    if is_typed('p') { print_and_quit(edit app) }
-    if is_typed('y') { app.open(trick) }
   })
 }
 
@@ -159,21 +151,6 @@ fn preview(edit state: App) {
   closable(edit state, "Cue card", (edit app) => {
     hints([("Enter", "print it and quit"), ("PgDn", "see more"), ("Esc", "back to the table")])
     for line in cue_card.lines(app.rehearsal) { ui.label(line) }
-    if ui.is_pressed(:enter) or is_typed('p') { print_and_quit(edit app) }
+    if ui.is_pressed(:enter) or is_typed('p') { app.print_and_quit() }
   })
-}
-
-fn confirm_leaving(edit state: App) {
-  closable(edit state, "Quit?", (edit app) => {
-    ui.text("Your trick isn't saved. Its cue card is the way to keep it.")
-    ui.separator()
-    hints([("p", "print it and quit"), ("y", "just quit"), ("Esc", "stay")])
-    if is_typed('p') { print_and_quit(edit app) }
-    if is_typed('y') { ui.quit() }
-  })
-}
-
-fn print_and_quit(edit app: App) {
-  app.wants_cue_card = true
-  ui.quit()
 }

@@ -1,4 +1,4 @@
-// What the user can do with the notebook.
+// Keeping tricks in the notebook, and seeing that none goes unkept without a word.
 part of app
 
 // The most of a name that leaves `Kept "NAME".` on one row of a dialog.
@@ -7,7 +7,7 @@ const name_columns = 56
 pub fn quoted_name(trick: Trick) -> Text { "\"{unicode.truncate(trick.name, name_columns)}\"" }
 
 // `agreed` is the page that the member has said may be replaced.
-pub fn App.keep(edit self, agreed: Page? = none) {
+pub fn App.keep(edit self, sequel: Sequel, agreed: Page? = none) {
   @dialog = :closed
   outcome = @notebook.keep(@rehearsal.trick, agreed) catch trouble {
     @notice = "Couldn't keep it: {trouble.why}."
@@ -15,10 +15,32 @@ pub fn App.keep(edit self, agreed: Page? = none) {
   }
 
   match outcome {
-    :kept => @notice = "Kept {quoted_name(@rehearsal.trick)}."
+    :kept => {
+      @notice = "Kept {quoted_name(@rehearsal.trick)}."
+      if sequel is :depart(departure) { @depart(departure) }
+    }
     :name_is_taken(page) => {
-      @dialog = :name_is_taken(page)
+      @dialog = :name_is_taken(page, sequel)
       if agreed is not none { @notice = "Someone has just changed it." }
     }
   }
 }
+
+// Whether the trick on the table is neither one of the book's nor in the notebook.
+fn App.has_only_copy(self) -> Bool {
+  not book.tricks.has(@rehearsal.trick) and not @notebook.holds(@rehearsal.trick)
+}
+
+pub fn App.ask_or_depart(edit self, departure: Departure) {
+  if @has_only_copy() { @dialog = :leaving(departure) } else { @depart(departure) }
+}
+
+pub fn App.depart(edit self, departure: Departure) {
+  match departure {
+    :quit => @is_quitting = true
+    :book(trick) => @change_to(trick, 0)
+    :notebook(page) => @open_page(page)
+  }
+}
+
+pub fn App.print_and_quit(edit self) { (@wants_cue_card, @is_quitting) = (true, true) }

@@ -1,7 +1,7 @@
 // The notebook, as a member uses it from the keys.
 import system { FakeDisk, FakeLog }
 import ./book
-import ./desk { Desk, club, down, end, escape, right }
+import ./desk { Desk, club, down, end, escape, kept, put, right }
 import ./trick { Trick }
 
 with Fs, Disk, FileInfo, FileControl = FakeDisk.new(), Log = FakeLog.new()
@@ -10,12 +10,6 @@ const ours = Trick { ..book.blank, name: "Ours" }
 const theirs = Trick { ..ours, size: 9 }
 
 const asks_to_replace = "Replace the kept trick?"
-
-fn kept() -> List<Trick> { club().contents().pages.map(page => page.trick) }
-
-fn put(tricks: [Trick]) {
-  for trick in tricks { expect club().keep(trick) == :kept }
-}
 
 test "k keeps the trick once, and leaves the step, the example and undo as they were" {
   var desk = Desk.new(book.nearly)
@@ -80,4 +74,63 @@ test "a long name doesn't push a whole deck off the screen" {
   after = desk.press("k").lines()
   expect after[..22] == before[..22] and after[22].starts_with("Kept \"zzz")
   expect after[22].trim().ends_with("z…\".") and kept() == [long]
+}
+
+// Whether the trick on the table has made way for what `keys` asked for.
+fn has_departed(desk: Desk, keys: Str) -> Bool {
+  if keys == "q" { desk.session.has_quit() } else { desk.app.rehearsal.trick == book.nine_cards }
+}
+
+test "nothing is asked about a trick that's in the notebook just as it stands" {
+  keys = each("q", "b1")
+  (edits, asks) = each(("", false), ("aw", true), ("awu", false), ("nours\r", true))
+  var desk = Desk.new(ours)
+  expect desk.press("k{edits}{keys}").contains("isn't saved") == asks
+  expect has_departed(desk, keys) != asks
+}
+
+test "k at the question keeps the trick, and then goes ahead" {
+  keys = each("q", "b1")
+  is_taken = each(false, true)
+  if is_taken { put([theirs]) }
+  var desk = Desk.new(ours)
+  question = desk.press(keys)
+  expect question.contains("k keep it first") and not question.contains("cue card")
+  expect desk.press("k").contains(asks_to_replace) == is_taken
+  if is_taken { _ = desk.press(each("y", "nMine\r")) }
+
+  expect has_departed(desk, keys) and not desk.app.wants_cue_card
+  expect kept().any(trick => trick.size == ours.size)
+}
+
+test "if it isn't kept after all, I'm back at the table with it" {
+  put([theirs])
+  Fs.free_bytes = 0
+  keys = each("q", "b1")
+  answer = each(escape, "n{escape}", "y")
+  var desk = Desk.new(ours)
+  before = desk.press(down + right)
+  expect desk.press("{keys}k{answer}").contains("Couldn't keep it") == (answer == "y")
+  expect desk.press("z") == before and not desk.session.has_quit() and kept() == [theirs]
+
+  // What was given up isn't carried out by a later keep.
+  Fs.free_bytes = 1_000_000
+  expect desk.press("ky").contains("Kept") and not has_departed(desk, keys)
+}
+
+test "two toys go by what's in the notebook at that moment" {
+  var first = Desk.new(ours), second = Desk.new(Trick { ..book.blank, size: 9 })
+  expect first.press("k").contains("Kept \"Ours\".")
+  expect second.press("nOurs\rk").contains(asks_to_replace)
+  _ = second.press("y")
+  expect first.press("q").contains("isn't saved") and not first.session.has_quit()
+  _ = second.press("q")
+  expect second.session.has_quit()
+}
+
+test "q asks if the kept copy has been damaged, or can't be read" {
+  var desk = Desk.new(ours)
+  _ = desk.press("k")
+  if each(false, true) { Fs.files["club/ours-1.txt"] = ['{'] } else { Fs.denied = ["club"] }
+  expect desk.press("q").contains("isn't saved")
 }

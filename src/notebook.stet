@@ -46,6 +46,18 @@ pub fn Notebook.contents(self) -> Contents {
   }
 }
 
+// Whether this very trick is safely there. It's false if that can't be told.
+pub fn Notebook.holds(self, trick: Trick) -> Bool {
+  folder = io.Folder.open_to_read(@path()) catch _ { return false }
+  is_safe_in(folder, contents_of(folder).pages, trick) catch _ { false }
+}
+
+fn is_safe_in(folder: io.Folder, pages: [Page], trick: Trick) -> Bool {
+  if not pages.any(page => page.trick == trick) { return false }
+  folder.sync()  // The toy that put it there may have failed, or been stopped, before it did this.
+  true
+}
+
 fn contents_of(folder: io.Folder) -> Contents {
   var contents = Contents {}
   for file in folder.list_names() {
@@ -87,11 +99,11 @@ pub fn Notebook.keep(self, trick: Trick, agreed: Page? = none) -> Outcome {
 
 fn keep_in(folder: io.Folder, trick: Trick, agreed: Page?) -> Outcome {
   _lock = folder.lock(patience)
-  namesakes = contents_of(folder).pages.filter(page => page.trick.name == trick.name)
-  if namesakes.any(page => page.trick == trick) {
-    // The toy that put it there may have been stopped before it was safe on the disk.
-    folder.sync()
-  } else if agreed is some(page) and namesakes.has(page) {
+  pages = contents_of(folder).pages
+  if is_safe_in(folder, pages, trick) { return :kept }
+
+  namesakes = pages.filter(page => page.trick.name == trick.name)
+  if agreed is some(page) and namesakes.has(page) {
     folder.save(page.file, trick_file.encode(trick))
   } else if namesakes.first() is some(page) {
     return :name_is_taken(page)

@@ -112,7 +112,7 @@ test "a file in the folder's place is reported, and left alone" {
   why = "a file is in the way of the notebook's folder"
   expect club().contents() fails Trouble { why }
   expect club().keep(ours) fails Trouble { why }
-  expect Fs.files[file] == ['x']
+  expect not club().holds(ours) and Fs.files[file] == ['x']
 }
 
 test "a full disk is reported, and the trick that was to be replaced stays" {
@@ -134,7 +134,7 @@ test "a trick that was called kept outlasts a power cut, even after a try that f
   Fs.failing_changes = [each(0..12)]
   _ = club().keep(ours) catch _ { :kept }
   Fs.failing_changes = []
-  expect club().keep(ours) == :kept
+  if each(false, true) or not club().holds(ours) { expect club().keep(ours) == :kept }
   Disk.restart(each(0..10))
   expect tricks() == [ours]
 }

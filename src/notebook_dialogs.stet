@@ -5,7 +5,24 @@ fn counts(trick: Trick) -> Text {
   "{words.card_count(trick.size)}, {trick.moves.size.with_noun("move", "moves")}"
 }
 
-fn confirm_overwriting(edit state: App, page: Page) {
+fn confirm_leaving(edit state: App, departure: Departure) {
+  (title, go_ahead) = if departure is :quit {
+    ("Quit?", "just quit")
+  } else {
+    ("Replace your trick?", "just open")
+  }
+
+  closable(edit state, title, (edit app) => {
+    ui.text("{quoted_name(app.rehearsal.trick)} isn't saved. The notebook can keep it for you.")
+    ui.separator()
+    hints([("k", "keep it first"), ("p", "print it and quit"), ("y", go_ahead), ("Esc", "stay")])
+    if is_typed('k') { app.keep(:depart(departure)) }
+    if is_typed('p') { app.print_and_quit() }
+    if is_typed('y') { app.depart(departure) }
+  })
+}
+
+fn confirm_overwriting(edit state: App, page: Page, sequel: Sequel) {
   closable(edit state, "Replace the kept trick?", (edit app) => {
     notice(app.notice)
     ui.text(
@@ -13,20 +30,67 @@ fn confirm_overwriting(edit state: App, page: Page) {
     )
     ui.separator()
     hints([("y", "replace it"), ("n", "give mine another name"), ("Esc", "keep nothing")])
-    if is_typed('y') { app.keep(page) }
-    if is_typed('n') { app.dialog = :renaming("") }
+    if is_typed('y') { app.keep(sequel, page) }
+    if is_typed('n') { app.dialog = :renaming("", sequel) }
   })
 }
 
-fn rename_and_keep(edit state: App) {
+fn rename_and_keep(edit state: App, sequel: Sequel) {
   closable(edit state, "Name the trick", (edit app) => {
-    if edit app.dialog is :renaming(typed)
+    if edit app.dialog is :renaming(typed, _)
         and ui.text_input("name", edit typed, app.rehearsal.trick.name) {
       app.rename(typed)
-      app.keep()
+      app.keep(sequel)
     }
 
     ui.separator()
     hints([("Enter", "keep it"), ("Esc", "keep nothing")])
+  })
+}
+
+fn list_notebook(edit state: App, listing: Listing) {
+  pages = listing.contents.pages
+  closable(edit state, "The notebook", (edit app) => {
+    notice(app.notice)
+    if pages.is_empty() {
+      lack = if listing.contents.damaged.is_empty() { "is empty" } else { "has nothing to open" }
+      ui.text("The notebook {lack}. To keep a trick, press k at the table.")
+      damage(listing.contents.damaged)
+      ui.separator()
+      return hints([("Esc", "back to the table")])
+    }
+
+    row = ui.list("pages", pages.size, listing.row, index => ui.row(gap: 2, () => {
+      ui.label(pages[index].trick.name, width: :fill)
+      ui.label(counts(pages[index].trick))
+    }))
+
+    if edit app.dialog is :notebook(shown) { shown.row = row }
+
+    damage(listing.contents.damaged)
+    ui.separator()
+    hints([("↑↓", "select"), ("Enter", "open"), ("Esc", "back to the table")])
+    if ui.is_pressed(:enter) { app.pick_from_notebook(pages[row]) }
+  })
+}
+
+fn damage(files: [Text]) {
+  first = printf.replace_control_chars(files.first() else return)
+  ui.separator()
+  ui.text(
+    if files.size == 1 {
+      "1 damaged file can't be opened, and is left alone: {first}"
+    } else {
+      "{files.size} damaged files can't be opened, and are left alone. One is {first}"
+    }
+  )
+}
+
+fn explain_no_notebook(edit state: App, why: Str) {
+  closable(edit state, "The notebook", (edit app) => {
+    ui.text("Couldn't read the notebook: {why}.")
+    if app.notebook.folder is some(folder) { ui.text("Its folder is {folder.display()}") }
+    ui.separator()
+    hints([("Esc", "back to the table")])
   })
 }

@@ -21,15 +21,14 @@ pub fn show(edit app: App) {
   footer(app)
   rehearsing_keys(edit app)
   editing_keys(edit app)
-  if is_typed('k') { app.keep() }
+  if is_typed('k') { app.keep(:stay) }
+  if is_typed('o') { app.browse() }
   if is_typed('?') { app.dialog = :help }
   if is_typed('p') { app.dialog = :cue_card }
-  if is_typed('q') {
-    if app.has_own_trick() { app.dialog = :leaving } else { ui.quit() }
-  }
-
+  if is_typed('q') { app.ask_or_depart(:quit) }
   if app.is_playing and ui.every("play", pace) { app.advance() }
   dialogs.show(edit app)
+  if app.is_quitting { ui.quit() }
 }
 
 fn footer(app: App) {
@@ -58,6 +57,7 @@ fn footer(app: App) {
     ("x", "remove"),
     ("u", "undo"),
     ("k", "keep"),
+    ("o", "notebook"),
     ("b", "book"),
     ("p", "cue card"),
     ("?", "help"),

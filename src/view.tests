@@ -5,7 +5,7 @@ import ./cards
 import ./checker
 import ./cue_card
 import ./deal { Deal }
-import ./desk { Desk, club, down, end, escape, left, right, up }
+import ./desk { Desk, club, down, end, escape, kept, left, put, right, up }
 import ./model { Held }
 import ./move { Limits, Move }
 import ./onlooker
@@ -218,31 +218,36 @@ test "the book asks before it takes one's own trick, and Esc keeps it as it was"
 
 test "the book's question shows its keys, however long the name is" {
   screen = screen_after(Trick { ..book.blank, name: "Very ".repeat(500) }, "b1")
-  expect screen.contains("\"Very Very") and screen.contains("Esc keep yours")
+  expect screen.contains("\"Very Very") and screen.contains("Esc stay")
 }
 
 // Tries every key that the screen listens for, and goes on from each screen that's new. No edit or
-// undo can turn this trick into one of the book's, since none of those has its name.
-test "whatever is pressed, one's own trick only goes if it's printed, or by y when asked" {
-  var desks: List<Desk> = [Desk.new(Trick { ..book.blank, name: "My Best" })], seen = Set<Text>()
+// undo can turn this trick into one of the book's, since none of those has its name. Each key finds
+// the notebook as the keys before it left it.
+test "whatever is pressed, one's own trick only goes if it's kept or printed, or by y when asked" {
+  var desks = List<(Desk, Map<Text, List<u8>>)>(), seen = Set<Text>()
+  put([book.baby_hummer])
+  desks.push((Desk.new(Trick { ..book.blank, name: "My Best" }), Fs.files))
   for _ in 0..3 {
-    var reached = replace(edit desks, [])
-    for edit before in reached {
+    for (reached, files) in replace(edit desks, []) {
+      var before = copy reached
       screen = before.press("")
-      if seen.has(screen) { continue }
-      seen.add(screen)
+      if seen.has("{screen}{files}") { continue }
+      seen.add("{screen}{files}")
 
       for event in before.session.active_events() {
         var desk = copy before
+        Fs.files = files
         desk.session.send_event(event)
         _ = desk.press("")
         is_replaced = book.tricks.has(desk.app.rehearsal.trick)
         if is_replaced or desk.session.has_quit() {
           is_printed = desk.app.wants_cue_card and not is_replaced
           expect is_printed
+            or kept().has(before.app.rehearsal.trick)
             or (screen.contains("isn't saved") and event is :key(:char('y' | 'Y'), _))
         } else {
-          desks.push(desk)
+          desks.push((desk, Fs.files))
         }
       }
     }

@@ -1,0 +1,46 @@
+// Looking through the notebook.
+part of app
+
+// The notebook as it was when its list came up. It's frozen because each key copies the App.
+pub data Listing { contents: Frozen<Contents>, row: Size }
+
+// Reads the notebook afresh, and selects that row or the last.
+pub fn App.browse(edit self, row: Size = 0) {
+  contents = @notebook.contents() catch trouble {
+    @dialog = :no_notebook(trouble.why)
+    return
+  }
+
+  last = max(contents.pages.size - 1, 0)
+  @dialog = :notebook(Listing { contents: Frozen.of(contents), row: min(row, last) })
+}
+
+// Brings the list up to date, and selects and returns this page as it is now. If another toy has
+// taken it away, the list says so.
+fn App.find_again(edit self, page: Page) -> Page? {
+  @browse()
+  if edit @dialog is :notebook(listing) {
+    listing.row = listing.contents.pages.find_where(other => {
+      other.file == page.file and other.trick.name == page.trick.name
+    }) else {
+      @notice = "{quoted_name(page.trick)} is no longer in the notebook."
+      return none
+    }
+
+    return listing.contents.pages[listing.row]
+  }
+
+  none
+}
+
+pub fn App.pick_from_notebook(edit self, page: Page) {
+  if @find_again(page) is not none { @ask_or_depart(:notebook(page)) }
+}
+
+fn App.open_page(edit self, page: Page) {
+  current = @find_again(page) else return
+
+  // The example starts afresh even if this trick is on the table already.
+  if current.trick == @rehearsal.trick { @rehearsal = Rehearsal.new(current.trick) }
+  @change_to(current.trick, 0)
+}

@@ -1,0 +1,143 @@
+// The notebook's list, as a member uses it from the keys.
+import system { FakeDisk, FakeLog }
+import extra/term_ui as ui
+import ./book
+import ./desk { Desk, club, down, end, escape, home, kept, put, right, up }
+import ./trick { Trick }
+
+with Fs, Disk, FileInfo, FileControl = FakeDisk.new(), Log = FakeLog.new()
+
+const almost = Trick { ..book.nearly, name: "almost" }
+const hummer = book.baby_hummer
+
+// The rows of the list, without the table that's behind it.
+fn listed(screen: Str) -> List<Text> {
+  screen.lines().filter_map(line => {
+    inside = line.char_list()[min(7, line.char_count())..].first_items(66)
+    row = inside.map(char => "{char}").join("").replace("┃", " ").words().list().join(" ")
+    if row.contains(" cards, ") { row } else { none }
+  })
+}
+
+fn Desk.selected(edit self) -> Text { ui.highlighted_text(@frame()) }
+
+test "an empty notebook says so, and how to keep a trick" {
+  var desk = Desk.new(book.blank)
+  before = desk.press("")
+  expect desk.press("o").contains("The notebook is empty. To keep a trick, press k at the table.")
+  expect desk.press("{down}{end}\rxy{escape}") == before and not Fs.is_folder("club")
+}
+
+test "the list gives each trick's name and numbers, and starts from the first" {
+  put([hummer, almost, book.blank])
+  var desk = Desk.new(book.nine_cards)
+  expect listed(desk.press("o"))
+    == ["almost 15 cards, 4 moves", "Baby Hummer 4 cards, 9 moves", "My New Trick 8 cards, 1 move"]
+
+  (keys, trick) = each(
+    ("", almost),
+    (down, hummer),
+    (end, book.blank),
+    (end + up, hummer),
+    (end + home, almost),
+    ("{end}{escape}o", almost),
+  )
+  _ = desk.press("{keys}\r")
+  expect desk.app.rehearsal.trick == trick and desk.app.dialog is :closed
+}
+
+test "a long list scrolls, and leaves room for the damaged files and the keys" {
+  put(List.filled_by(30, index => Trick { ..almost, name: "Trick {index.zero_pad(2)}" }))
+  for file in ["w".repeat(255), "x"] { Fs.files["club/{file}"] = [] }
+  var desk = Desk.new(book.blank)
+  _ = desk.press("o")
+  for index in 0..30 {
+    screen = desk.press("")
+    expect desk.selected().contains("Trick {index.zero_pad(2)}")
+    expect screen.contains("2 damaged files") and screen.contains("www")
+    expect screen.contains("Esc back to the table")
+    _ = desk.press(down)
+  }
+}
+
+test "a trick opens at its start with the middle choices, and u brings back the one before" {
+  put([almost])
+  before = each(book.nine_cards, almost)
+  var desk = Desk.new(before), fresh = Desk.new(almost)
+  expect desk.press("{down}{right}o\r") == fresh.press("")
+  expect desk.app.rehearsal.example == fresh.app.rehearsal.example
+  _ = desk.press("u")
+  expect desk.app.rehearsal.trick == before
+}
+
+test "the notebook asks before it takes my only copy" {
+  put([almost])
+  mine = Trick { ..book.blank, name: "Mine" }
+  (answer, on_table, in_notebook) = each(
+    (escape, mine, List.filled(1, almost)),
+    ("p", mine, List.filled(1, almost)),
+    ("y", almost, List.filled(1, almost)),
+    ("k", almost, List.filled(1, almost) + [mine]),
+  )
+
+  var desk = Desk.new(mine)
+  expect desk.press("o\r").contains("\"Mine\" isn't saved.")
+  _ = desk.press(answer)
+  expect desk.app.rehearsal.trick == on_table and kept() == in_notebook
+  expect desk.session.has_quit() == (answer == "p") and desk.app.wants_cue_card == (answer == "p")
+}
+
+test "a trick that has been replaced since it was listed opens as it is now" {
+  put([almost])
+  newer = Trick { ..almost, size: 16 }
+  var desk = Desk.new(book.blank), other = Desk.new(newer)
+  _ = desk.press("o")
+  _ = other.press("ky")
+  _ = desk.press("\r")
+  expect desk.app.rehearsal.trick == newer
+}
+
+test "if k replaces the trick that's being opened, what's called kept is on the table" {
+  put([almost])
+  newer = Trick { ..almost, size: 16 }
+  var desk = Desk.new(newer)
+  expect desk.press("o\rky").contains("Kept \"almost\".")
+  expect desk.app.rehearsal.trick == newer and kept() == [newer]
+}
+
+test "a trick that's damaged after it was listed isn't opened" {
+  put([almost, hummer])
+  mine = Trick { ..book.blank, name: "Mine" }
+  (before, after) = each(("o", "\r"), ("o\r", "y"))
+  var desk = Desk.new(mine)
+  _ = desk.press(before)
+  Fs.files["club/almost-1.txt"].truncate(50)
+  screen = desk.press(after)
+  expect screen.contains("\"almost\" is no longer in the notebook.")
+  expect screen.contains("1 damaged file") and screen.contains("almost-1.txt")
+  expect listed(screen) == ["Baby Hummer 4 cards, 9 moves"] and desk.app.rehearsal.trick == mine
+}
+
+test "a notebook that has only damaged files isn't called empty" {
+  Fs.files["club/torn"] = ['{']
+  var desk = Desk.new(book.blank)
+  screen = desk.press("o")
+  expect screen.contains("torn") and screen.contains("press k") and not screen.contains("empty")
+}
+
+test "the list says why the folder can't be read" {
+  put([almost])
+  Fs.denied = ["club"]
+  var desk = Desk.new(book.blank)
+  expect desk.press("o").contains("Couldn't read the notebook: permission was denied.")
+  expect desk.press("{escape}b2").starts_with(" The Twenty-One")
+}
+
+test "the footer and the help have the notebook's keys" {
+  var desk = Desk.new(book.blank)
+  footer = desk.press("").lines()[22..].join("\n")
+  expect footer.contains("k keep  o notebook") and footer.contains("Enter change\n")
+  expect footer.ends_with("q quit")
+  help = desk.press("?")
+  expect help.contains("k      Keep the trick") and help.contains("o      Open a trick from the no")
+}
