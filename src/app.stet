@@ -23,6 +23,7 @@ pub type Dialog =
   | renaming(Text, Sequel)
   | notebook(Listing)
   | no_notebook(why: Text)
+  | removing(Page, row: Size)
 
 // A way for the trick on the table to go.
 pub type Departure = quit | book(Trick) | notebook(Page)

@@ -44,3 +44,24 @@ fn App.open_page(edit self, page: Page) {
   if current.trick == @rehearsal.trick { @rehearsal = Rehearsal.new(current.trick) }
   @change_to(current.trick, 0)
 }
+
+pub fn App.ask_to_remove(edit self, page: Page) {
+  current = @find_again(page) else return
+  if @dialog is :notebook(listing) { @dialog = :removing(current, listing.row) }
+}
+
+// The list comes back at `row`, which the page had.
+pub fn App.remove_page(edit self, page: Page, row: Size) {
+  is_removed = @notebook.remove(page) catch trouble {
+    @notice = "Couldn't remove it: {trouble.why}."
+    return @browse(row)
+  }
+
+  @notice = if is_removed {
+    "Removed {quoted_name(page.trick)}."
+  } else {
+    "Someone has just changed or removed it, so nothing was done."
+  }
+
+  @browse(row)
+}

@@ -1,4 +1,5 @@
 // The notebook's list, as a member uses it from the keys.
+import io
 import system { FakeDisk, FakeLog }
 import extra/term_ui as ui
 import ./book
@@ -140,4 +141,43 @@ test "the footer and the help have the notebook's keys" {
   expect footer.ends_with("q quit")
   help = desk.press("?")
   expect help.contains("k      Keep the trick") and help.contains("o      Open a trick from the no")
+}
+
+test "x asks by name, y removes and Esc doesn't, and either goes back to the list" {
+  put([almost, hummer, book.blank])
+  var desk = Desk.new(hummer)
+  table = desk.press(down.repeat(4) + right)
+  list = desk.press("o{down}")
+  expect desk.press("x").contains("Remove \"Baby Hummer\" (4 cards, 9 moves)")
+  expect desk.press(escape) == list and desk.selected().contains("Baby Hummer")
+
+  expect listed(desk.press("xy")) == ["almost 15 cards, 4 moves", "My New Trick 8 cards, 1 move"]
+  expect kept() == [almost, book.blank] and desk.selected().contains("My New Trick")
+  expect desk.press("xyxy").contains("The notebook is empty.") and Fs.files.is_empty()
+  expect desk.press(escape) == table and desk.press("u").contains("nothing to undo")
+}
+
+test "the book asks about a trick that has been removed, and k puts it back" {
+  var desk = Desk.new(almost)
+  expect desk.press("koxy{escape}b1").contains("isn't saved") and kept().is_empty()
+  expect desk.press("k").starts_with(" Three Piles, Twice") and kept() == [almost]
+}
+
+test "x asks about the trick as it is now, and y removes no other" {
+  put([almost])
+  var desk = Desk.new(book.blank), other = Desk.new(Trick { ..almost, size: 16 })
+  _ = desk.press("o")
+  _ = other.press("ky")
+  expect desk.press("x").contains("Remove \"almost\" (16 cards")
+  _ = other.press("\r{right}\rky")
+  screen = desk.press("y")
+  expect screen.contains("nothing was done") and listed(screen) == ["almost 17 cards, 4 moves"]
+}
+
+test "the list says why a trick couldn't be removed" {
+  put([almost])
+  _lock = io.lock("club/")
+  var desk = Desk.new(book.blank)
+  screen = desk.press("oxy")
+  expect screen.contains("Couldn't remove it: the notebook is busy") and kept() == [almost]
 }

@@ -42,7 +42,7 @@ const key_guide = [
   ("u", "Undo the last change"),
   ("n", "Name the trick"),
   ("k", "Keep the trick in the notebook"),
-  ("o", "Open a trick from the notebook"),
+  ("o", "Open a trick from the notebook, or remove one"),
   ("b", "Open a trick from the book, or start a new one"),
   ("p", "See the cue card, and print it"),
   ("q", "Quit"),
@@ -62,6 +62,7 @@ pub fn show(edit app: App) {
     :renaming(_, sequel) => rename_and_keep(edit app, sequel)
     :notebook(listing) => list_notebook(edit app, listing)
     :no_notebook(why) => explain_no_notebook(edit app, why)
+    :removing(page, row) => confirm_removing(edit app, page, row)
   }
 }
 

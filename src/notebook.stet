@@ -121,3 +121,16 @@ fn free_name(folder: io.Folder, trick: Trick) -> Text {
   while taken.has(trick_file.name_for(trick, number)) { number += 1 }
   trick_file.name_for(trick, number)
 }
+
+// Removes the page, unless it's no longer just as it was. Returns whether it did.
+pub fn Notebook.remove(self, page: Page) -> Bool {
+  path = @path()
+  remove_from(io.Folder.open_to_edit(path), page) catch error { fail trouble(error) }
+}
+
+fn remove_from(folder: io.Folder, page: Page) -> Bool {
+  _lock = folder.lock(patience)
+  if not contents_of(folder).pages.has(page) { return false }
+  folder.remove(page.file)
+  true
+}

@@ -138,3 +138,17 @@ test "a trick that was called kept outlasts a power cut, even after a try that f
   Disk.restart(each(0..10))
   expect tricks() == [ours]
 }
+
+test "a page is removed only if it's still as it was" {
+  _ = club().keep(book.nearly)
+  _ = club().keep(ours)
+  stale = taken_by(theirs)
+  _ = club().keep(theirs, stale)
+  expect not club().remove(stale) and tricks() == [book.nearly, theirs]
+
+  page = taken_by(ours)
+  expect club().remove(page) and not club().remove(page) and tricks() == [book.nearly]
+
+  io.save("club/tricks/{page.file}", "\{")
+  expect not club().remove(page) and club().contents().damaged == [page.file]
+}

@@ -69,8 +69,9 @@ fn list_notebook(edit state: App, listing: Listing) {
 
     damage(listing.contents.damaged)
     ui.separator()
-    hints([("↑↓", "select"), ("Enter", "open"), ("Esc", "back to the table")])
+    hints([("↑↓", "select"), ("Enter", "open"), ("x", "remove"), ("Esc", "back to the table")])
     if ui.is_pressed(:enter) { app.pick_from_notebook(pages[row]) }
+    if is_typed('x') or ui.is_pressed(:delete) { app.ask_to_remove(pages[row]) }
   })
 }
 
@@ -92,5 +93,15 @@ fn explain_no_notebook(edit state: App, why: Str) {
     if app.notebook.folder is some(folder) { ui.text("Its folder is {folder.display()}") }
     ui.separator()
     hints([("Esc", "back to the table")])
+  })
+}
+
+fn confirm_removing(edit state: App, page: Page, row: Size) {
+  closable(edit state, "Remove the kept trick?", (edit app) => {
+    ui.text("Remove {quoted_name(page.trick)} ({counts(page.trick)}) from the notebook for good?")
+    ui.separator()
+    hints([("y", "remove it"), ("Esc", "leave it")])
+    if is_typed('y') { app.remove_page(page, row) }
+    if ui.is_pressed(:escape) { app.browse(row) }
   })
 }
