@@ -17,7 +17,7 @@ pub type Dialog =
   | book
   | naming(Text)
   | help
-  | cue_card
+  | cue_card(is_only_copy: Bool)
   | leaving(Departure)
   | name_is_taken(by: Page, Sequel)
   | renaming(Text, Sequel)
@@ -29,7 +29,7 @@ pub type Dialog =
 pub type Departure = quit | book(Trick) | notebook(Page)
 
 // What follows once a trick has been kept.
-pub type Sequel = stay | depart(Departure)
+pub type Sequel = stay | cue_card | depart(Departure)
 
 // A line that's being set up. The trick doesn't change until it's accepted.
 pub data Draft { line: Line, is_new: Bool, row: Size = 0 }

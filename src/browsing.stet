@@ -15,22 +15,15 @@ pub fn App.browse(edit self, row: Size = 0) {
   @dialog = :notebook(Listing { contents: Frozen.of(contents), row: min(row, last) })
 }
 
-// Brings the list up to date, and selects and returns this page as it is now. If another toy has
-// taken it away, the list says so.
+// The page as it is now. If it has gone since it was listed, the list comes back and says so.
 fn App.find_again(edit self, page: Page) -> Page? {
-  @browse()
-  if edit @dialog is :notebook(listing) {
-    listing.row = listing.contents.pages.find_where(other => {
-      other.file == page.file and other.trick.name == page.trick.name
-    }) else {
-      @notice = "{quoted_name(page.trick)} is no longer in the notebook."
-      return none
-    }
-
-    return listing.contents.pages[listing.row]
+  current = @notebook.reread(page)
+  if current is none {
+    @notice = "{quoted_name(page.trick)} is no longer in the notebook."
+    @browse()
   }
 
-  none
+  current
 }
 
 pub fn App.pick_from_notebook(edit self, page: Page) {
@@ -45,9 +38,8 @@ fn App.open_page(edit self, page: Page) {
   @change_to(current.trick, 0)
 }
 
-pub fn App.ask_to_remove(edit self, page: Page) {
-  current = @find_again(page) else return
-  if @dialog is :notebook(listing) { @dialog = :removing(current, listing.row) }
+pub fn App.ask_to_remove(edit self, page: Page, row: Size) {
+  if @find_again(page) is some(current) { @dialog = :removing(current, row) }
 }
 
 // The list comes back at `row`, which the page had.

@@ -4,21 +4,13 @@ import system { FakeDisk, FakeLog }
 import extra/term_ui as ui
 import ./book
 import ./desk { Desk, club, down, end, escape, home, kept, put, right, up }
+import ./onlooker { listed }
 import ./trick { Trick }
 
 with Fs, Disk, FileInfo, FileControl = FakeDisk.new(), Log = FakeLog.new()
 
 const almost = Trick { ..book.nearly, name: "almost" }
 const hummer = book.baby_hummer
-
-// The rows of the list, without the table that's behind it.
-fn listed(screen: Str) -> List<Text> {
-  screen.lines().filter_map(line => {
-    inside = line.char_list()[min(7, line.char_count())..].first_items(66)
-    row = inside.map(char => "{char}").join("").replace("┃", " ").words().list().join(" ")
-    if row.contains(" cards, ") { row } else { none }
-  })
-}
 
 fn Desk.selected(edit self) -> Text { ui.highlighted_text(@frame()) }
 
@@ -180,4 +172,13 @@ test "the list says why a trick couldn't be removed" {
   var desk = Desk.new(book.blank)
   screen = desk.press("oxy")
   expect screen.contains("Couldn't remove it: the notebook is busy") and kept() == [almost]
+}
+
+test "another trick that has taken the selected one's file isn't opened or removed" {
+  put([almost])
+  var desk = Desk.new(book.blank), other = Desk.new(Trick { ..almost, name: "ALMOST" })
+  _ = desk.press("o")
+  _ = other.press("oxy{escape}k")
+  expect Fs.files.keys() == ["club/almost-1.txt"]
+  expect desk.press(each("\r", "x")).contains("\"almost\" is no longer in the notebook.")
 }

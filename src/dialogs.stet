@@ -14,7 +14,7 @@ import ./notebook { Page }
 import ./trick { Trick }
 import ./words
 
-const width: ui.Length = :fixed(cue_card.width + 6)
+const usual_width = cue_card.width + 6
 
 const move_menu: List<(Char, Text, Move)> = [
   ('p', "Pick a card", :counted(:choose, :anything)),
@@ -56,7 +56,7 @@ pub fn show(edit app: App) {
     :book => choose_trick(edit app)
     :naming(_) => name_trick(edit app)
     :help => help(edit app)
-    :cue_card => preview(edit app)
+    :cue_card(is_only_copy) => preview(edit app, is_only_copy)
     :leaving(departure) => confirm_leaving(edit app, departure)
     :name_is_taken(page, sequel) => confirm_overwriting(edit app, page, sequel)
     :renaming(_, sequel) => rename_and_keep(edit app, sequel)
@@ -66,8 +66,8 @@ pub fn show(edit app: App) {
   }
 }
 
-fn closable(edit app: App, title: Str, content: fn(edit App)) {
-  ui.dialog(title, title, width, () => ui.column(padding: (1, 0), () => {
+fn closable(edit app: App, title: Str, width: Size = usual_width, content: fn(edit App)) {
+  ui.dialog(title, title, :fixed(width), () => ui.column(padding: (1, 0), () => {
     content(edit app)
     if ui.is_pressed(:escape) { app.dialog = :closed }
   }))
@@ -147,11 +147,20 @@ fn help(edit state: App) {
   })
 }
 
-// The keys come first, where a card that's too long for the screen can't hide them.
-fn preview(edit state: App) {
-  closable(edit state, "Cue card", (edit app) => {
-    hints([("Enter", "print it and quit"), ("PgDn", "see more"), ("Esc", "back to the table")])
-    for line in cue_card.lines(app.rehearsal) { ui.label(line) }
-    if ui.is_pressed(:enter) or is_typed('p') { app.print_and_quit() }
+// Only the card scrolls, so that a long one can't hide the keys or what's said about keeping it.
+fn preview(edit state: App, is_only_copy: Bool) {
+  with_scroll_bar = usual_width + 1
+  closable(edit state, "Cue card", with_scroll_bar, (edit app) => {
+    hints([("Enter", "print it and quit"), ("k", "keep"), ("PgDn", "see more"), ("Esc", "back")])
+    notice(app.notice)
+    if is_only_copy {
+      ui.text("This trick isn't kept, and printing quits. Press k to keep it.", style: Style {
+        bold: true,
+      })
+    }
+
+    ui.scroll("card", () => for line in cue_card.lines(app.rehearsal) { ui.label(line) })
+    if is_typed('k') { app.keep(:cue_card) }
+    if ui.is_pressed(:enter) or is_typed('p') { app.print_from_preview() }
   })
 }

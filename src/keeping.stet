@@ -8,15 +8,15 @@ pub fn quoted_name(trick: Trick) -> Text { "\"{unicode.truncate(trick.name, name
 
 // `agreed` is the page that the member has said may be replaced.
 pub fn App.keep(edit self, sequel: Sequel, agreed: Page? = none) {
-  @dialog = :closed
   outcome = @notebook.keep(@rehearsal.trick, agreed) catch trouble {
     @notice = "Couldn't keep it: {trouble.why}."
-    return
+    return @return_from_keeping(sequel)
   }
 
   match outcome {
     :kept => {
       @notice = "Kept {quoted_name(@rehearsal.trick)}."
+      @return_from_keeping(sequel)
       if sequel is :depart(departure) { @depart(departure) }
     }
     :name_is_taken(page) => {
@@ -24,6 +24,10 @@ pub fn App.keep(edit self, sequel: Sequel, agreed: Page? = none) {
       if agreed is not none { @notice = "Someone has just changed it." }
     }
   }
+}
+
+pub fn App.return_from_keeping(edit self, sequel: Sequel) {
+  if sequel is :cue_card { @preview_cue_card() } else { @dialog = :closed }
 }
 
 // Whether the trick on the table is neither one of the book's nor in the notebook.
@@ -40,6 +44,17 @@ pub fn App.depart(edit self, departure: Departure) {
     :quit => @is_quitting = true
     :book(trick) => @change_to(trick, 0)
     :notebook(page) => @open_page(page)
+  }
+}
+
+pub fn App.preview_cue_card(edit self) { @dialog = :cue_card(@has_only_copy()) }
+
+// Another toy may have taken the kept copy away since the preview came up. The warning comes first.
+pub fn App.print_from_preview(edit self) {
+  if @dialog is :cue_card(false) and @has_only_copy() {
+    @dialog = :cue_card(true)
+  } else {
+    @print_and_quit()
   }
 }
 

@@ -134,3 +134,49 @@ test "q asks if the kept copy has been damaged, or can't be read" {
   if each(false, true) { Fs.files["club/ours-1.txt"] = ['{'] } else { Fs.denied = ["club"] }
   expect desk.press("q").contains("isn't saved")
 }
+
+const warning = "This trick isn't kept"
+
+test "the cue card's screen warns of just a trick that would be lost" {
+  (keys, warns) = each(("", false), ("aw", true), ("awk", false), ("awkau", true))
+  var desk = Desk.new(book.blank)
+  expect desk.press("{keys}p").contains(warning) == warns
+  _ = desk.press("\r")
+  expect desk.session.has_quit() and desk.app.wants_cue_card
+}
+
+test "k at the cue card comes back to it, however that ends" {
+  put([theirs])
+  (keys, has_room, is_kept) = each(
+    ("y", true, true),
+    ("nMine\r", true, true),
+    (escape, true, false),
+    ("n{escape}", true, false),
+    ("y", false, false),
+  )
+
+  if not has_room { Fs.free_bytes = 0 }
+  var desk = Desk.new(ours)
+  screen = desk.press("pk{keys}")
+  expect screen.contains("Cue card") and not desk.session.has_quit()
+  expect kept().has(desk.app.rehearsal.trick) == is_kept
+  expect screen.contains("Kept \"") == is_kept and screen.contains(warning) != is_kept
+  expect screen.contains("Couldn't keep it") != has_room
+}
+
+test "a long cue card scrolls, and doesn't hide what's said about keeping it" {
+  var desk = Desk.new(Trick { ..ours, moves: List.filled(30, :turn_packet) })
+  expect not desk.press("p").contains("30  Turn")
+  screen = desk.press("\x1b[6~".repeat(2))
+  expect screen.contains("30  Turn") and screen.contains(warning) and screen.contains("Esc back")
+  expect screen.contains("=".repeat(62)) and desk.press("k").contains("Kept \"Ours\".")
+}
+
+test "if the kept copy goes while the cue card is up, the warning comes before the printing" {
+  var desk = Desk.new(ours), other = Desk.new(book.blank)
+  expect not desk.press("kp").contains(warning)
+  _ = other.press("oxy")
+  expect desk.press("\r").contains(warning) and not desk.session.has_quit()
+  _ = desk.press("\r")
+  expect desk.session.has_quit() and desk.app.wants_cue_card
+}

@@ -46,6 +46,12 @@ pub fn Notebook.contents(self) -> Contents {
   }
 }
 
+// The page as it is now, or none if its file can no longer be opened as a trick of that name.
+pub fn Notebook.reread(self, page: Page) -> Page? {
+  trick = try (trick_in(io.Folder.open_to_read(@path()), page.file) catch _ { none })
+  if trick.name == page.trick.name { Page { ..page, trick } } else { none }
+}
+
 // Whether this very trick is safely there. It's false if that can't be told.
 pub fn Notebook.holds(self, trick: Trick) -> Bool {
   folder = io.Folder.open_to_read(@path()) catch _ { return false }

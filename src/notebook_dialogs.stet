@@ -32,6 +32,7 @@ fn confirm_overwriting(edit state: App, page: Page, sequel: Sequel) {
     hints([("y", "replace it"), ("n", "give mine another name"), ("Esc", "keep nothing")])
     if is_typed('y') { app.keep(sequel, page) }
     if is_typed('n') { app.dialog = :renaming("", sequel) }
+    if ui.is_pressed(:escape) { app.return_from_keeping(sequel) }
   })
 }
 
@@ -45,6 +46,7 @@ fn rename_and_keep(edit state: App, sequel: Sequel) {
 
     ui.separator()
     hints([("Enter", "keep it"), ("Esc", "keep nothing")])
+    if ui.is_pressed(:escape) { app.return_from_keeping(sequel) }
   })
 }
 
@@ -71,7 +73,7 @@ fn list_notebook(edit state: App, listing: Listing) {
     ui.separator()
     hints([("↑↓", "select"), ("Enter", "open"), ("x", "remove"), ("Esc", "back to the table")])
     if ui.is_pressed(:enter) { app.pick_from_notebook(pages[row]) }
-    if is_typed('x') or ui.is_pressed(:delete) { app.ask_to_remove(pages[row]) }
+    if is_typed('x') or ui.is_pressed(:delete) { app.ask_to_remove(pages[row], row) }
   })
 }
 

@@ -90,3 +90,12 @@ pub fn legend_on(frame: Frame) -> Text {
 pub fn moves_on(frame: Frame) -> List<Text> {
   panel(frame, "Moves").filter(row => not row.is_empty())
 }
+
+// The rows of the notebook's list, without the table that's behind it.
+pub fn listed(screen: Str) -> List<Text> {
+  screen.lines().filter_map(line => {
+    inside = line.char_list()[min(7, line.char_count())..].first_items(66)
+    row = inside.map(char => "{char}").join("").replace("┃", " ").words().list().join(" ")
+    if row.contains(" cards, ") { row } else { none }
+  })
+}

@@ -24,7 +24,7 @@ pub fn show(edit app: App) {
   if is_typed('k') { app.keep(:stay) }
   if is_typed('o') { app.browse() }
   if is_typed('?') { app.dialog = :help }
-  if is_typed('p') { app.dialog = :cue_card }
+  if is_typed('p') { app.preview_cue_card() }
   if is_typed('q') { app.ask_or_depart(:quit) }
   if app.is_playing and ui.every("play", pace) { app.advance() }
   dialogs.show(edit app)

@@ -2,8 +2,10 @@
 //
 // It takes a whole deck through a few hundred thousand choices, then past the limit, and prints the
 // cue card. Then it prints others with standard output piped, as to a printer that works and to one
-// that doesn't.
+// that doesn't. Last, it keeps a few hundred tricks in a real folder, and opens one in the next
+// run.
 import exec
+import io
 import net
 import settings
 import tasks
@@ -28,24 +30,25 @@ fn read_to_end(stream: net.Conn) -> List<u8> {
   rest
 }
 
-fn start(output: exec.Stdio) -> exec.Child {
+// The toy runs in `folder`, with its notebook at club/tricks below that.
+fn start(folder: Path, output: exec.Stdio) -> exec.Child {
   program = settings.program("PROGRAM") else panic("PROGRAM isn't set")
   options = exec.Start {
     input: :terminal,
     output,
     error: :terminal,
+    folder,
     rows: 24,
     columns: 80,
     input_permit: exec.any_input(),
   }
 
-  // To pass arguments, write "{program} ARG" in place of `program`.
-  :started(child) = exec.start(program, options) else panic("it didn't start")
+  :started(child) = exec.start("{program} club/tricks", options) else panic("it didn't start")
   child
 }
 
-fn reach_the_limit() {
-  child = start(:terminal)
+fn reach_the_limit(folder: Path) {
+  child = start(folder, :terminal)
   terminal = Exec.stream(child, :input) else panic("it has no terminal")
   var screen = tui.Pane.new(80, 24, 0)
   wait_for(terminal, edit screen, "CERTAIN")
@@ -75,8 +78,8 @@ fn reach_the_limit() {
 }
 
 // The pipe gets the card, and none of the screen.
-fn print_to_a_pipe() {
-  child = start(:pipe)
+fn print_to_a_pipe(folder: Path) {
+  child = start(folder, :pipe)
   terminal = Exec.stream(child, :input) else panic("it has no terminal")
   pipe = Exec.stream(child, :output) else panic("it has no pipe")
   var screen = tui.Pane.new(80, 24, 0)
@@ -96,9 +99,9 @@ fn print_to_a_pipe() {
   if not exec.wait_for_end(child) is :exited(0) { panic("it didn't end cleanly") }
 }
 
-// The card is the trick's only record, so it's shown if it can't be printed.
-fn print_to_a_closed_pipe() {
-  child = start(:pipe)
+// The card may be the trick's only record, so it's shown if it can't be printed.
+fn print_to_a_closed_pipe(folder: Path) {
+  child = start(folder, :pipe)
   terminal = Exec.stream(child, :input) else panic("it has no terminal")
   _ = Net.close(Exec.stream(child, :output) else panic("it has no pipe"))
   var screen = tui.Pane.new(80, 24, 0)
@@ -117,8 +120,46 @@ fn print_to_a_closed_pipe() {
   if not exec.wait_for_end(child) is :exited(1) { panic("it didn't fail") }
 }
 
+// Starts the toy, types each series of keys and waits for its text, and then quits with no
+// question.
+fn visit(folder: Path, steps: [(Text, Text)]) {
+  child = start(folder, :terminal)
+  terminal = Exec.stream(child, :input) else panic("it has no terminal")
+  var screen = tui.Pane.new(80, 24, 0)
+  wait_for(terminal, edit screen, "CERTAIN")
+  for (keys, text) in steps {
+    terminal.add(keys.bytes)
+    wait_for(terminal, edit screen, text)
+  }
+
+  terminal.add("q".bytes)
+  _ = read_to_end(terminal)
+  if not exec.wait_for_end(child) is :exited(0) { panic("it didn't end cleanly") }
+}
+
+fn fill_the_notebook(folder: Path) {
+  var steps: List<(Text, Text)> = [("b7{down}xn{"z".repeat(300)}\rk", "Kept \"zzz")]
+  odd: List<Text> = ["../up", "a/b", "A/B", "Zoë's ♠"]
+  for name in odd + List.filled_by(200, index => "Trick {(index + 1).zero_pad(3)}") {
+    steps.push(("n{name}\rk", "Kept \"{name}\"."))
+  }
+
+  visit(folder, steps)
+  if io.list_names("{folder}/club/tricks").size != 205 {
+    panic("it didn't write a file for each trick")
+  }
+
+  visit(folder, [("o", "../up"), ("{end}\r", "zzz…  Card Trick Rehearsal Table")])
+}
+
 fn main() {
-  reach_the_limit()
-  print_to_a_pipe()
-  print_to_a_closed_pipe()
+  io.with_temp_folder(folder => {
+    reach_the_limit(folder)
+    print_to_a_pipe(folder)
+    print_to_a_closed_pipe(folder)
+    if not io.list_names(folder).is_empty() { panic("it wrote before any trick was kept") }
+
+    fill_the_notebook(folder)
+    if io.list_names("{folder}/club") != ["tricks"] { panic("it wrote outside the notebook") }
+  })
 }
