@@ -1,7 +1,8 @@
 // The real main, run time after time on one simulated machine, and sometimes twice at once.
+import sim
 import extra/tui
 import server/scenarios {
-  HostProcess, becomes_true, main_host, read_file, start_command, wait, write_file,
+  HostProcess, becomes_true, main_host, power_loss, read_file, start_command, wait, write_file,
 }
 import ./desk { down, end, escape, left, right }
 import ./main
@@ -124,10 +125,10 @@ test "odd names come back whole" with scenarios {
     _ = quit(toy, "q")
     expect files().size == 5 and files().all(file => file.starts_with("club/"))
 
-    for row, name in names {
+    for index, name in names {
       next = start()
       expect listed(press(next, "o")).size == 5
-      expect press(next, "{down.repeat(row)}\r").contains("UNFINISHED")
+      expect press(next, "{down.repeat(index)}\r").contains("UNFINISHED")
       expect quit(next, "p\r").replace("\r\n", "").contains("={name}=")
     }
   })
@@ -155,5 +156,101 @@ test "with a file for its folder, the toy says why it can't keep, and prints" wi
     expect table.contains("1  Turn the whole packet over.")
     expect quit(toy, "qp").contains("1  Turn the whole packet over.")
     expect read_file("club") == "minutes"
+  })
+}
+
+// What the next meeting finds in the notebook, after a power cut. None of it may be damaged.
+fn found_next_time() -> List<Text> {
+  power_loss()
+  list = press(start(), "o")
+  expect not list.contains("damaged") and not list.contains("Couldn't")
+  listed(list)
+}
+
+// The keys that put a trick of that many cards on the table, and name it Ours.
+fn ours(size: Int) -> Text { "b7\r{right.repeat(size - 8)}\rnOurs\r" }
+
+fn row(size: Int) -> Text { "Ours {size} cards, 1 move" }
+
+test "whatever stops a keep, no trick is lost, and one that's called kept is there" with scenarios {
+  (is_replacing, has_disk_errors) = (each(false, true), each(false, true))
+  left_out: List<sim.FaultKind> = if has_disk_errors { [] } else { [:error] }
+  at_the_club(() => {
+    if is_replacing { _ = quit(start(), "{ours(8)}kq") }
+    toy = start()
+    _ = press(toy, ours(9))
+    simulate(except: left_out, () => {
+      toy.type_text(if is_replacing { "ky" } else { "k" })
+      wait(1s)
+    })
+
+    wait(1m)  // A slow disk has finished by now.
+    was_called_kept = toy.terminal_output().contains("Kept \"Ours\".")
+    before: List<Text> = if is_replacing { [row(8)] } else { [] }
+    found = found_next_time()
+
+    // If the old file couldn't be read just then, it counted as damaged, and was left alone.
+    has_both = is_replacing and has_disk_errors and found == [row(8), row(9)]
+    expect found == [row(9)] or (found == before and not was_called_kept) or has_both
+
+    // Nothing that was left behind gets in the way.
+    _ = press(start(), "{ours(10)}ky")
+    expect found_next_time() == if has_both { [row(10), row(9)] } else { [row(10)] }
+  })
+}
+
+test "whatever fails, q and k only quit once the trick is safe" with scenarios {
+  at_the_club(() => {
+    toy = start()
+    _ = press(toy, ours(8))
+
+    // If the first k fails, the second q may find a file that isn't safely on the disk.
+    has_quit = simulate(() => {
+      toy.type_text("qkq")
+      toy.wait_for_exit(1m) == 0
+    })
+
+    found = found_next_time()
+    expect found == [row(8)] or (found.is_empty() and not has_quit)
+  })
+}
+
+test "of toys that keep under one name at once, one does and the rest ask" with scenarios {
+  is_replacing = each(false, true)
+  at_the_club(() => {
+    if is_replacing { _ = quit(start(), "{ours(8)}kq") }
+    toys = [start(), start(), start()]
+    for index, toy in toys {
+      _ = press(toy, ours(9 + index) + if is_replacing { "k" } else { "" })
+    }
+
+    simulate(only: [], () => {
+      sim.set_max_delay(20ms)  // A toy that's held up for five seconds makes the others give up.
+      for toy in toys {
+        toy.type_text(if is_replacing { "y" } else { "k" })
+      }
+
+      wait(10s)
+    })
+
+    screens = toys.map(screen)
+    winner = screens.find_where(text => text.contains("Kept \"Ours\".")) else panic("none kept it")
+    expect screens.count(text => text.contains("a different \"Ours\" ({9 + winner} cards")) == 2
+    expect found_next_time() == [row(9 + winner)]
+  })
+}
+
+test "removing a trick never takes one that another toy is putting in its place" with scenarios {
+  at_the_club(() => {
+    (remover, keeper) = (start(), start())
+    _ = press(remover, "{ours(8)}kox")
+    _ = press(keeper, "{ours(9)}k")
+    simulate(only: [], () => {
+      sim.set_max_delay(20ms)
+      for toy in [remover, keeper] { toy.type_text("y") }
+      wait(10s)
+    })
+
+    expect screen(keeper).contains("Kept \"Ours\".") and found_next_time() == [row(9)]
   })
 }
