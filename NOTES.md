@@ -42,4 +42,4 @@
 - Enter and `x` go by what the selected trick's file holds by then, and say so if the trick has gone. So if `k` replaces the very trick that's being opened, it's the new one that opens.
 - Anything in the folder that isn't a trick that the keys could make counts as damaged, including a link, a subfolder or some other document. Names that begin with a dot are passed over. The list counts the damaged files, and names the first.
 - A trick's name is the one inside its file, so files may be renamed or copied in. If two then have one name, both are listed, and `y` replaces or removes just the one that the question describes.
-- A name that's too long for a row of the list, or for a message, ends in "…" there. It's kept whole.
+- A name that's too long for a row of the list or the footer ends in "…" there, as does one of over 400 columns in a question. It's kept whole.

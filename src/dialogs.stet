@@ -2,9 +2,10 @@
 part notebook_dialogs
 
 import printf
+import unicode
 import extra/term_ui as ui
 import extra/tui { Style }
-import ./app { App, Departure, Draft, Listing, Sequel, quoted_name }
+import ./app { App, Departure, Draft, Listing, Sequel }
 import ./book
 import ./cue_card
 import ./deal { Deal }

@@ -1,13 +1,16 @@
 // Keeping tricks in the notebook, and seeing that none goes unkept without a word.
 part of app
 
-// The most of a name that leaves `Kept "NAME".` on one row of a dialog.
-const name_columns = 56
-
-pub fn quoted_name(trick: Trick) -> Text { "\"{unicode.truncate(trick.name, name_columns)}\"" }
+// As much of the name as leaves `Kept "NAME".` on one row of the footer.
+fn quoted_name(trick: Trick) -> Text { "\"{unicode.truncate(trick.name, 72)}\"" }
 
 // `agreed` is the page that the member has said may be replaced.
 pub fn App.keep(edit self, sequel: Sequel, agreed: Page? = none) {
+  // Unless it's kept, the trick stays on the table and the toy goes on running.
+  claim Notebook.keep(trick: old @rehearsal.trick) returned :kept
+    or (@rehearsal == old @rehearsal and @is_quitting == old @is_quitting)
+  claim if sequel is not :depart(_) { @rehearsal == old @rehearsal and @past == old @past }
+
   outcome = @notebook.keep(@rehearsal.trick, agreed) catch trouble {
     @notice = "Couldn't keep it: {trouble.why}."
     return @return_from_keeping(sequel)
@@ -36,6 +39,12 @@ fn App.has_only_copy(self) -> Bool {
 }
 
 pub fn App.ask_or_depart(edit self, departure: Departure) {
+  claim book.tricks.has(old @rehearsal.trick)
+    or Notebook.holds(trick: old @rehearsal.trick) returned true
+    or (@dialog is :leaving(_)
+      and @rehearsal == old @rehearsal
+      and @is_quitting == old @is_quitting)
+
   if @has_only_copy() { @dialog = :leaving(departure) } else { @depart(departure) }
 }
 

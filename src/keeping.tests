@@ -180,3 +180,18 @@ test "if the kept copy goes while the cue card is up, the warning comes before t
   _ = desk.press("\r")
   expect desk.session.has_quit() and desk.app.wants_cue_card
 }
+
+test "each question shows the end of a long name, and its keys however long that is" {
+  (keys, last_hint) = each(("awq", "Esc stay"), ("awk", "Esc keep nothing"), ("ox", "Esc leave it"))
+  (name, is_whole) =
+    each(("z".repeat(300) + " Two", true), ("{"w".repeat(32)} ".repeat(99) + "Two", false))
+  var desk = Desk.new(Trick { ..ours, name })
+  screen = desk.press("k{keys}")
+  expect screen.contains(last_hint) and screen.contains("Two\"") == is_whole
+}
+
+test "a trick comes back under any name that can be typed or pasted" (typed: Text) {
+  var desk = Desk.new(ours)
+  desk.app.rename(typed)
+  expect desk.press("k").contains("Kept \"") and kept() == [desk.app.rehearsal.trick]
+}

@@ -59,6 +59,8 @@ pub fn Notebook.holds(self, trick: Trick) -> Bool {
 }
 
 fn is_safe_in(folder: io.Folder, pages: [Page], trick: Trick) -> Bool {
+  claim if succeeds { result == pages.any(page => page.trick == trick) }
+
   if not pages.any(page => page.trick == trick) { return false }
   folder.sync()  // The toy that put it there may have failed, or been stopped, before it did this.
   true
@@ -104,6 +106,32 @@ pub fn Notebook.keep(self, trick: Trick, agreed: Page? = none) -> Outcome {
 }
 
 fn keep_in(folder: io.Folder, trick: Trick, agreed: Page?) -> Outcome {
+  // The only file that's written over is the one that was agreed, and only if it has just been read
+  // and still had that trick.
+  claim before io.Folder.save(_, file, _) {
+    agreed is some(page)
+      and file == page.file
+      and page.trick.name == trick.name
+      and last contents_of returned found
+      and found.pages.has(page)
+  }
+
+  claim never uses files except [
+    files.read,
+    io.Folder.lock,
+    io.Folder.sync,
+    io.Folder.save,
+    io.Folder.save_new,
+  ]
+
+  claim before io.Folder.save(_, _, text) { text == trick_file.encode(trick).bytes }
+  claim before io.Folder.save_new(_, _, text) { text == trick_file.encode(trick).bytes }
+  claim if succeeds and result is :kept {
+    io.Folder.save returned _
+      or io.Folder.save_new returned _
+      or is_safe_in(trick: trick) returned true
+  }
+
   _lock = folder.lock(patience)
   pages = contents_of(folder).pages
   if is_safe_in(folder, pages, trick) { return :kept }
@@ -135,6 +163,11 @@ pub fn Notebook.remove(self, page: Page) -> Bool {
 }
 
 fn remove_from(folder: io.Folder, page: Page) -> Bool {
+  claim never uses files except [files.read, io.Folder.lock, io.Folder.remove]
+  claim before io.Folder.remove(_, file) {
+    file == page.file and last contents_of returned found and found.pages.has(page)
+  }
+
   _lock = folder.lock(patience)
   if not contents_of(folder).pages.has(page) { return false }
   folder.remove(page.file)

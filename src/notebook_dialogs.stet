@@ -1,6 +1,9 @@
 // The boxes that are about the notebook.
 part of dialogs
 
+// As much of the name as leaves room for a question's keys, even if its words wrap badly.
+fn quoted_name(trick: Trick) -> Text { "\"{unicode.truncate(trick.name, 400)}\"" }
+
 fn counts(trick: Trick) -> Text {
   "{words.card_count(trick.size)}, {trick.moves.size.with_noun("move", "moves")}"
 }

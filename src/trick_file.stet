@@ -28,8 +28,14 @@ pub fn may_begin_with(start: [u8]) -> Bool {
 
 // Returns none if the file is damaged.
 pub fn decode(contents: [u8]) -> Trick? {
+  claim if result is some(trick) { is_allowed(trick) }
+
   trick = json.decode_saved<Trick>(contents) catch _ { return none }
   if is_allowed(trick) { trick } else { none }
+}
+
+pub proof fn a_trick_reads_back(trick: Trick) {
+  claim if is_allowed(trick) { decode(encode(trick).bytes) == trick }
 }
 
 // A file's name only helps a member to find it, so it keeps to characters that any disk takes.

@@ -12,6 +12,7 @@ import ./onlooker
 import ./performer
 import ./samples { Sample }
 import ./trick { Trick }
+import ./trick_file
 import ./words
 import ./rehearsal
 
@@ -273,6 +274,7 @@ test "no keys break the table, on a screen of any size" (choices: List<u8>, colu
     desk.session.send_event(events[choice % events.size])
     _ = desk.wait(1)
     rehearsal = desk.app.rehearsal
+    expect trick_file.is_allowed(rehearsal.trick)
     expect rehearsal.packet() is not none or rehearsal.report.verdict is :unplayable(_)
   }
 }
