@@ -40,6 +40,6 @@
 - A toy waits up to five seconds for another to finish changing the notebook, and then says that it's busy.
 - The list is alphabetical, ignoring capitals and accents. It's read when it opens, and when it comes back after a question.
 - Enter and `x` go by what the selected trick's file holds by then, and say so if the trick has gone. So if `k` replaces the very trick that's being opened, it's the new one that opens.
-- Anything in the folder that isn't a trick that the keys could make counts as damaged, including a link, a subfolder or some other document. Names that begin with a dot are passed over. The list counts the damaged files, and names the first.
+- Anything in the folder that isn't a trick that the keys could make counts as damaged, including a link, a subfolder or some other document. Names that begin with a dot are passed over. The list counts the damaged files, and names the first. A file that can't be read counts for as long as that lasts, so a trick may be kept beside it under the same name.
 - A trick's name is the one inside its file, so files may be renamed or copied in. If two then have one name, both are listed, and `y` replaces or removes just the one that the question describes.
 - A name that's too long for a row of the list or the footer ends in "…" there, as does one of over 400 columns in a question. It's kept whole.
