@@ -173,6 +173,7 @@ fn ours(size: Int) -> Text { "b7\r{right.repeat(size - 8)}\rnOurs\r" }
 fn row(size: Int) -> Text { "Ours {size} cards, 1 move" }
 
 test "whatever stops a keep, no trick is lost, and one that's called kept is there" with scenarios {
+  set_time_limit(120s)
   (is_replacing, has_disk_errors) = (each(false, true), each(false, true))
   left_out: List<sim.FaultKind> = if has_disk_errors { [] } else { [:error] }
   at_the_club(() => {

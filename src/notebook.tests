@@ -1,5 +1,7 @@
 import file_details
+import sim
 import system { FakeDisk, FakeLog }
+import tasks
 import ./book
 
 with Fs, Disk, FileInfo, FileControl = FakeDisk.new(), Log = FakeLog.new()
@@ -151,4 +153,18 @@ test "a page is removed only if it's still as it was" {
 
   io.save("club/tricks/{page.file}", "\{")
   expect not club().remove(page) and club().contents().damaged == [page.file]
+}
+
+// meetings.tests races whole toys, but its runs are too long to try many orders.
+test "of three who replace one page at once, just one does" {
+  _ = club().keep(ours)
+  page = taken_by(theirs)
+  outcomes = simulate(only: [], () => {
+    sim.set_max_delay(20ms)  // One that's held up for five seconds makes the others give up.
+    tasks.map_index(3, index => club().keep(Trick { ..ours, size: 9 + index }, page))
+  })
+
+  winner = outcomes.find(:kept) else panic("none kept it")
+  expect outcomes.count(outcome => outcome is :kept) == 1
+  expect tricks() == [Trick { ..ours, size: 9 + winner }]
 }
