@@ -1,7 +1,7 @@
 # Notes
 
 ## Open questions
-- Should the book put the example back on the middle choices when it opens the very trick that's on the table? The notebook's ticket takes it that it does, but it has always kept the example there, and still does. The notebook always goes back to the middle choices.
+- What should `f` say on an unchecked trick? The ticket asks for "Fitted. The trick now works every time." whenever `s` has no spoiler, and an unchecked trick has none once its example works. That would break rules 2 and 3, and is often false. So there it says "Fitted, but there are too many other choices to check."
 
 ## Rules that must always hold
 1. No move loses or duplicates a card.
@@ -16,6 +16,8 @@
 10. The toy never says that a trick is kept unless it's really in the notebook.
 11. A damaged file is never opened as a trick, written over or removed, and never stops another trick from being opened or kept.
 12. The toy reads and writes the notebook's folder, and nothing else. Editing and undo never change it.
+13. Once `f` has fitted the finale, the example on the table works.
+14. `f` changes nothing in a trick but its finale's number, and none of the example's choices.
 
 ## Other rules
 - A packet has 2 to 52 cards and starts face down. A deal has 2 to 10 piles.
@@ -29,7 +31,11 @@
 - Past the limit on choices, the example still plays, but no other places are marked and no spoiler is looked for. While the example's choices fail the finale, whichever step is selected, it's the unchecked trick's spoiler: the screen and the cue card say "Too many choices to follow, but this example fails.", the card lists it, and `s` plays it from the start.
 - Every card and mark fits in a window of 80 by 24, where a whole deck leaves one or two rows for the moves. If a smaller window has no room for them all, it says so.
 - A list of places that's longer than 100 characters gives way to a count of them. They're all still marked.
-- Naming a trick keeps its example and step. After any other edit, or an undo, the example's spectator takes the middle choice at each move.
+- Naming a trick keeps its example and step, and `f` keeps its example. After any other edit, or any undo, the example's spectator takes the middle choice at each move.
+- The book and the notebook always open a trick at its start, on the middle choices, even if it's the one on the table. Opening that one adds nothing to undo.
+- At any step, `f` sets the finale's number to what the example has after its last move, even if the old number needed more cards than there are. It stops any play and selects the finale. `u` brings back the old number and the step where `f` was pressed. If the finale fits already, there's nothing to undo.
+- After fitting, the footer says "Fitted. The trick now works every time." if the trick is certain, "Fitted, but other choices spoil it." if it can be spoiled, and "Fitted, but there are too many other choices to check." if it's unchecked.
+- For the odd one out, `f` always says "This finale has no number to fit." Otherwise, if a move can't be played, or the finale needs a chosen card and there's none, it says "There's no ending to fit yet." Both stop any play, and leave the trick, the step, the example and undo alone.
 - The cue card is printed on standard output, as the program ends. Its screen warns if the trick is the only copy, and takes `k`, which comes back to that screen. If the trick has left the notebook since the screen opened, the first Enter only brings up the warning.
 - Before the only copy of a trick goes, by quitting or for one from the book or the notebook, `k` keeps it and goes ahead, `p` prints its cue card and quits, `y` goes ahead, and Esc goes back to the table, with its step and example. So does a `k` that ends without keeping it. If the notebook can't be read, the toy asks. Only the trick on the table is asked about, and not those that undo would bring back. Ctrl-C quits without asking.
 - A cue card carries its verdict, and a spoiling example if one is known. For a trick that can be spoiled, that's the checker's, whatever the example on the table is.
