@@ -107,6 +107,12 @@ fn App.change_to(edit self, take trick: Trick, step: Size) {
   @rehearsal.go_to(step)
 }
 
+// The example starts afresh even if this trick is on the table already.
+fn App.open(edit self, take trick: Trick) {
+  if trick == @rehearsal.trick { @rehearsal = Rehearsal.new(trick) }
+  @change_to(trick, 0)
+}
+
 pub fn App.undo(edit self) {
   (trick, step) = @past.pop() else return @notice.add("There's nothing to undo.")
   @rehearsal = Rehearsal.new(trick)

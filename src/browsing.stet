@@ -31,11 +31,7 @@ pub fn App.pick_from_notebook(edit self, page: Page) {
 }
 
 fn App.open_page(edit self, page: Page) {
-  current = @find_again(page) else return
-
-  // The example starts afresh even if this trick is on the table already.
-  if current.trick == @rehearsal.trick { @rehearsal = Rehearsal.new(current.trick) }
-  @change_to(current.trick, 0)
+  if @find_again(page) is some(current) { @open(current.trick) }
 }
 
 pub fn App.ask_to_remove(edit self, page: Page, row: Size) {

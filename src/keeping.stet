@@ -51,7 +51,7 @@ pub fn App.ask_or_depart(edit self, departure: Departure) {
 pub fn App.depart(edit self, departure: Departure) {
   match departure {
     :quit => @is_quitting = true
-    :book(trick) => @change_to(trick, 0)
+    :book(trick) => @open(trick)
     :notebook(page) => @open_page(page)
   }
 }

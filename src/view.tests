@@ -183,6 +183,13 @@ test "each trick in the book opens by its number, and undo goes back" {
   expect desk.app.rehearsal.trick == mine
 }
 
+test "the book opens the trick that's on the table on the middle choices, with nothing to undo" {
+  var desk = Desk.new(book.nine_cards)
+  expect desk.press("b6{down}{left}").contains("They choose the 7th card.")
+  expect desk.press("b6{down}").contains("They choose the 8th card.")
+  expect desk.press("u").starts_with(" Three Piles, Twice")
+}
+
 test "a name may have any letters in it, and a blank one changes nothing" {
   expect screen_after(book.blank, "n  Zoë's quick six \r").starts_with(" Zoë's quick six  ")
   expect screen_after(book.blank, "n  \r").starts_with(" My New Trick")
@@ -527,6 +534,7 @@ fn Paper.apply(edit self, change: Edit) -> Text {
     }
     :open(pick) => {
       (trick, line) = (book.tricks[pick % book.tricks.size], 0)
+      @shifts.clear()
       "b{pick % book.tricks.size + 1}" + if book.tricks.has(@trick) { "" } else { "y" }
     }
     :name(:blank) => "n\r"
