@@ -95,8 +95,8 @@ pub fn App.try_another_choice(edit self, offset: Int) {
 
 fn App.save_for_undo(edit self) { @past.push((Frozen.of(@rehearsal.trick), @rehearsal.step)) }
 
-// Every edit but naming comes through here, so that it's checked, starts a new example and can be
-// undone.
+// Every edit but naming and fitting comes through here, so that it's checked, starts a new example
+// and can be undone.
 fn App.change_to(edit self, take trick: Trick, step: Size) {
   @dialog = :closed
   if trick != @rehearsal.trick {
@@ -185,6 +185,26 @@ pub fn App.shift_move(edit self, offset: Nudge) {
 
   trick.moves.swap(index, other)
   @change_to(trick, other + 1)
+}
+
+pub fn App.fit_finale(edit self) {
+  (trick, step) = (@rehearsal.trick, @rehearsal.step)
+  @notice = if trick.finale is :odd_one_out {
+    "This finale has no number to fit."
+  } else if not @rehearsal.fit_finale() {
+    "There's no ending to fit yet."
+  } else {
+    match @rehearsal.report.verdict {
+      :certain => "Fitted. The trick now works every time."
+      :spoiled(_) => "Fitted, but other choices spoil it."
+
+      // It has no spoiler now, but only because none was looked for.
+      :unchecked => "Fitted, but there are too many other choices to check."
+      :unplayable(_) => panic("a trick whose example works is finished")
+    }
+  }
+
+  if @rehearsal.trick != trick { @past.push((Frozen.of(trick), step)) }
 }
 
 // A blank name leaves the old one.

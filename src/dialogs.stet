@@ -38,6 +38,7 @@ const key_guide = [
   ("s", "Play a spectator who spoils the trick"),
   ("a", "Add a move below this line"),
   ("Enter", "Change this move, the packet's size or the finale"),
+  ("f", "Fit the finale's number to how the example ends"),
   ("x", "Remove this move"),
   ("[ ]", "Make this move earlier, or later"),
   ("u", "Undo the last change"),
@@ -142,7 +143,6 @@ fn help(edit state: App) {
     ui.text(
       "In a trick, \"they\" are your spectator. Piles are dealt one card at a time, from pile 1, and no card is turned over as it's dealt."
     )
-    ui.separator()
     hints([("Esc", "back to the table")])
     if ui.is_pressed(:enter) or is_typed('?') { app.dialog = :closed }
   })

@@ -44,6 +44,20 @@ pub fn Rehearsal.rename(edit self, take name: Text) {
   @report = checker.check(@trick)
 }
 
+// Gives the finale the number that the example ends with, and goes to the finale. Returns false if
+// there's no such number.
+pub fn Rehearsal.fit_finale(edit self) -> Bool {
+  ending = @trick.replay(@example) else return false
+  finale = @trick.finale.fitted_to(ending.layout) else return false
+  if finale != @trick.finale {
+    @trick.finale = finale
+    @report = checker.check(@trick)
+  }
+
+  @step = @finale_step()
+  true
+}
+
 pub fn Rehearsal.finale_step(self) -> Size { @trick.moves.size + 1 }
 
 pub fn Rehearsal.go_to(edit self, step: Size) {

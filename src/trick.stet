@@ -30,6 +30,16 @@ pub fn Finale.works(self, layout: Layout) -> Bool {
   }
 }
 
+// The same kind of promise, with the number that this layout has. Returns none if the promise has
+// no number, or is about a card that hasn't been chosen.
+pub fn Finale.fitted_to(self, layout: Layout) -> Finale? {
+  match self {
+    :chosen_at(_) => :chosen_at((try layout.chosen_at) + 1)
+    :odd_one_out => none
+    :face_up(_) => :face_up(layout.faces_up.count(is_up => is_up))
+  }
+}
+
 fn Finale.cards_needed(self) -> Int {
   match self {
     :chosen_at(count) => count

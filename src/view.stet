@@ -54,6 +54,7 @@ fn footer(app: App) {
   }
 
   hints([
+    ("f", "fit"),
     ("x", "remove"),
     ("u", "undo"),
     ("k", "keep"),
@@ -76,6 +77,7 @@ fn rehearsing_keys(edit app: App) {
 fn editing_keys(edit app: App) {
   if is_typed('a') { app.dialog = :move_menu }
   if ui.is_pressed(:enter) { app.begin_changing() }
+  if is_typed('f') { app.fit_finale() }
   if is_typed('x') or ui.is_pressed(:delete) { app.remove_move() }
   if is_typed('[') { app.shift_move(-1) }
   if is_typed(']') { app.shift_move(1) }

@@ -1,0 +1,134 @@
+// Fitting the finale to the example, as a member does it from the keys.
+import system { FakeDisk, FakeLog }
+import ./book
+import ./deal { Deal }
+import ./desk { Desk, down, end, escape, home, kept, left, right }
+import ./trick { Trick }
+
+with Fs, Disk, FileInfo, FileControl = FakeDisk.new(), Log = FakeLog.new()
+
+const always_works = "Fitted. The trick now works every time."
+const others_spoil = "Fitted, but other choices spoil it."
+const too_many = "Fitted, but there are too many other choices to check."
+const no_number = "This finale has no number to fit."
+const no_ending = "There's no ending to fit yet."
+
+fn reply_on(screen: Str) -> Text { screen.lines()[22].trim() }
+
+// The keys that change the packet's size, while the start is selected.
+fn resize(from: Int, to: Int) -> Text {
+  arrow = if to > from { right } else { left }
+  "\r{arrow.repeat((to - from).abs())}\r"
+}
+
+test "f fits the Twenty-One Card Trick to 27 cards, and u undoes just that" {
+  var desk = Desk.new(book.nine_cards)
+  before = desk.press("b2{resize(21, 27)}")
+  expect before.contains("CAN BE SPOILED") and before.contains("at the start")
+  expect before.contains("Hold 27 cards") and before.contains("Their card is 11th from the top.")
+
+  screen = desk.press(each("f", "F"))
+  expect screen.contains("at the finale") and screen.contains("Finale  Their card is 14th from")
+  expect screen.contains("CERTAIN  It works in all 27 ways") and reply_on(screen) == always_works
+  expect desk.press("u") == before
+}
+
+test "f keeps the example's choices, and says if others spoil the trick" {
+  var desk = Desk.new(book.nine_cards)
+  screen = desk.press("b6{down}{left}f")
+  expect screen.contains("Ta-da! Their card is 9th from the top.")
+  expect screen.contains("CAN BE SPOILED") and reply_on(screen) == others_spoil
+  expect desk.press(home + down).contains("They choose the 7th card.")
+
+  expect desk.press("s").contains("Playing…")
+  ending = desk.press(end)
+  expect ending.contains("Spoiled! Their card is") and not ending.contains("! Their card is 9th")
+}
+
+test "a fitted count of face-up cards reaches the cue card, and not the notebook" {
+  var desk = Desk.new(book.nine_cards)
+  screen = desk.press("b4{resize(10, 12)}kf")
+  expect screen.contains("Finale  Exactly 6 cards are face up.")
+  expect screen.contains("CERTAIN  It works in all 1,331 ways")
+
+  card = desk.press("p")
+  expect card.contains("Exactly 6 cards are") and card.contains("CERTAIN. It works in all 1,331")
+  _ = desk.press(escape)
+  expect desk.press("q").contains("isn't saved") and not desk.session.has_quit()
+  expect kept() == [Trick { ..book.hummers_ten, size: 12, finale: :face_up(5) }]
+}
+
+test "a finale that needs more cards than there are is fitted too" {
+  var desk = Desk.new(book.nine_cards)
+  expect desk.press("b2{resize(21, 9)}").contains("UNFINISHED  The finale needs 11 cards")
+  screen = desk.press("f")
+  expect screen.contains("Finale  Their card is 5th from the top.")
+  expect screen.contains("CERTAIN  It works in all 9 ways")
+}
+
+test "a finale that fits already is shown, and adds nothing to undo" {
+  var desk = Desk.new(book.nine_cards)
+  screen = desk.press("f")
+  expect screen.contains("at the finale") and screen.contains("Finale  Their card is 5th from")
+  expect reply_on(screen) == always_works
+  expect reply_on(desk.press("u")) == "There's nothing to undo."
+  expect desk.press("b3").starts_with(" Baby Hummer")
+}
+
+test "the odd one out has no number to fit, even if the trick can't be played" {
+  var desk = Desk.new(book.nine_cards)
+  screen = desk.press("b3{resize(4, each(4, 3))}f")
+  expect reply_on(screen) == no_number and screen.contains("at the start")
+}
+
+test "with no card chosen, only a count of face-up cards can be fitted" {
+  var desk = Desk.new(book.nine_cards)
+  expect reply_on(desk.press("b7{down}xf")) == no_ending
+  expect desk.press("\r{left}\r").contains("Finale  Exactly 4 cards are face up.")
+  screen = desk.press("f")
+  expect screen.contains("Finale  Exactly 0 cards are face up.") and screen.contains("CERTAIN")
+}
+
+test "there's no ending to fit if a move can't be played" {
+  var desk = Desk.new(book.nine_cards)
+  screen = desk.press("b4{resize(10, 5)}f")
+  expect reply_on(screen) == no_ending and screen.contains("at the start")
+  expect screen.contains("UNFINISHED  Move 7 needs 6 cards")
+}
+
+test "f doesn't say that an unchecked trick works every time, though s has no spoiler" {
+  var desk = Desk.new(Trick {
+    ..book.blank,
+    size: 10,
+    moves: [:counted(:choose, :anything), :deal(Deal { piles: 10, gather: :any_order })],
+  })
+
+  screen = desk.press("f")
+  expect screen.contains("Ta-da! Their card is 6th") and screen.contains("UNCHECKED")
+  expect reply_on(screen) == too_many and desk.press("s").contains("no spoiler to show")
+  expect desk.press(home + down + right + end).contains("Spoiled! Their card is 7th")
+}
+
+test "f stops the play, whether or not it can fit" {
+  var desk = Desk.new(each(book.nearly, book.baby_hummer))
+  expect desk.press("r").contains("Playing…")
+  _ = desk.press("f")
+  expect not desk.app.is_playing
+}
+
+test "f fits nothing from under a dialog" {
+  var desk = Desk.new(book.blank)
+  _ = desk.press(each("a", "\r", "n", "b", "o", "p", "?") + "f")
+  expect desk.app.rehearsal.trick == book.blank and desk.app.rehearsal.step == 0
+}
+
+test "the footer and the help show f, and both fit in 80 by 24" {
+  var desk = Desk.new(book.blank)
+  rows = desk.press("").lines()
+  expect rows[22].starts_with("↑↓ step") and rows[22].ends_with("Enter change")
+  expect rows[23].starts_with("f fit") and rows[23].ends_with("q quit")
+
+  help = desk.press("?").lines()
+  expect help.any(row => row.contains("f      Fit the finale's number to how the example ends"))
+  expect help[1].contains("Step through the trick") and help[22].contains("Esc back to the table")
+}
