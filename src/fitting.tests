@@ -3,6 +3,8 @@ import system { FakeDisk, FakeLog }
 import ./book
 import ./deal { Deal }
 import ./desk { Desk, down, end, escape, home, kept, left, right }
+import ./model
+import ./samples { Sample }
 import ./trick { Trick }
 
 with Fs, Disk, FileInfo, FileControl = FakeDisk.new(), Log = FakeLog.new()
@@ -131,4 +133,53 @@ test "the footer and the help show f, and both fit in 80 by 24" {
   help = desk.press("?").lines()
   expect help.any(row => row.contains("f      Fit the finale's number to how the example ends"))
   expect help[1].contains("Step through the trick") and help[22].contains("Esc back to the table")
+}
+
+// Presses f at that step, with a random spectator's choices on the table.
+fn expect_to_fit_as_the_model_does(trick: Trick, step: Size) {
+  var desk = Desk.new(trick)
+  _ = desk.press("r" + down.repeat(step))
+  before = copy desk.app.rehearsal
+  screen = desk.press("f")
+  after = copy desk.app.rehearsal
+
+  if trick.replay(before.example) is some(ending)
+      and model.fitted(model.held(ending), trick.finale) is some(finale) {
+    expect after.trick == Trick { ..trick, finale } and after.example == before.example
+    expect screen.contains("Ta-da!")
+    expect reply_on(screen)
+      == if desk.press("s").contains("Playing…") {
+        others_spoil
+      } else if screen.contains("\n CERTAIN ") {
+        always_works
+      } else {
+        too_many
+      }
+  } else {
+    expect reply_on(screen) == if trick.finale is :odd_one_out { no_number } else { no_ending }
+    expect after == before
+  }
+
+  expect desk.press("u").contains("nothing to undo") == (after.trick == trick)
+  expect desk.app.rehearsal.trick == trick
+}
+
+test "f fits any trick as the model does, from any step" (sample: Sample, step: u8) {
+  set_time_limit(120s)  // A few samples have hundreds of thousands of choices.
+  for trick in sample.tricks() + sample.tricks_past_the_limit() {
+    expect_to_fit_as_the_model_does(trick, step % (trick.moves.size + 2))
+  }
+}
+
+test "f reaches the top and the bottom of a whole deck, and all of it face up" {
+  deck = Trick { ..book.blank, size: 52, finale: :chosen_at(2) }
+  (trick, promise) = each(
+    (Trick { ..deck, moves: [:counted(:choose, :exactly(1))] }, "Their card is on top."),
+    (Trick { ..deck, moves: [:counted(:choose, :exactly(52))] }, "Their card is 52nd from"),
+    (Trick { ..deck, moves: [:turn_packet], finale: :face_up(0) }, "Exactly 52 cards are"),
+  )
+
+  var desk = Desk.new(trick)
+  screen = desk.press("f")
+  expect screen.contains("Finale  {promise}") and reply_on(screen) == always_works
 }

@@ -100,6 +100,17 @@ pub fn is_success(cards: [Held], finale: Finale) -> Bool {
   }
 }
 
+// Tries each number in the finale, until one is true of the cards.
+pub fn fitted(cards: [Held], finale: Finale) -> Finale? {
+  candidates: List<Finale> = match finale {
+    :chosen_at(_) => List.filled_by(cards.size, place => Finale.chosen_at(place + 1))
+    :odd_one_out => []
+    :face_up(_) => List.filled_by(cards.size + 1, count => Finale.face_up(count))
+  }
+
+  candidates.first_where(candidate => is_success(cards, candidate))
+}
+
 fn can_show(cards: [Held], finale: Finale) -> Bool {
   has_chosen = cards.any(card => card.is_chosen)
   match finale {

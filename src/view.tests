@@ -466,6 +466,7 @@ type Edit =
   | earlier
   | later
   | shrink
+  | fit
   | open(u8)
   | name(Name)
   | undo
@@ -532,6 +533,14 @@ fn Paper.apply(edit self, change: Edit) -> Text {
       (trick.size, line, @line) = (max(trick.size - 1, 2), 0, 0)
       keys
     }
+    :fit => {
+      if trick.replay(@example()) is some(ending)
+          and model.fitted(model.held(ending), trick.finale) is some(finale) {
+        (trick.finale, line) = (finale, last + 1)
+      }
+
+      "f"
+    }
     :open(pick) => {
       (trick, line) = (book.tricks[pick % book.tricks.size], 0)
       @shifts.clear()
@@ -554,7 +563,7 @@ fn Paper.apply(edit self, change: Edit) -> Text {
 
   if trick != @trick {
     @past.push((@trick, @line))
-    if change is not :name(_) { @shifts.clear() }
+    if change is not :name(_) | :fit { @shifts.clear() }
   }
 
   (@trick, @line) = (trick, line)
@@ -597,9 +606,11 @@ test "after any edits, the moves, the verdict and the cue card are the trick's a
   expect_edits_to_show(edits)
 }
 
-test "a choice outlasts naming, and no other edit or undo, even of just the name" {
-  next: Edit = each(:add(0), :remove, :earlier, :later, :shrink, :open(4), :name(:blank), :undo)
+test "a choice outlasts naming and fitting, and no other edit or undo, even of one of those" {
+  next: Edit =
+    each(:add(0), :remove, :earlier, :later, :shrink, :fit, :open(4), :name(:blank), :undo)
   expect_edits_to_show([:go_down, :go_down, :choose_next, :name(:mine), next])
+  expect_edits_to_show([:shrink, :go_down, :go_down, :choose_next, :fit, :go_up, :go_up, next])
 }
 
 test "each key of the menu adds its move, at the start, in the middle and at the finale" {

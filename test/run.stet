@@ -62,9 +62,15 @@ fn reach_the_limit(folder: Path) {
   terminal.add("{end}\r{left}{down}{left.repeat(26)}\r".bytes)
   wait_for(terminal, edit screen, "It works in all 262,080 ways")
 
+  // A promise of one card face up is fitted back to none.
+  terminal.add("\r{down}{right}\rf".bytes)
+  wait_for(terminal, edit screen, "Fitted. The trick now works every time.")
+
   // A second such deal is too many.
   terminal.add("ad{right.repeat(5)}{down}{right}{right}\r".bytes)
   wait_for(terminal, edit screen, "UNCHECKED")
+  terminal.add("f".bytes)
+  wait_for(terminal, edit screen, "Fitted, but there are too many other choices to check.")
   terminal.add("p".bytes)
   wait_for(terminal, edit screen, "print it and quit")
   terminal.add("\r".bytes)
