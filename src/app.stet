@@ -4,11 +4,12 @@ part browsing, keeping
 import printf
 import unicode
 import ./book
+import ./checker { spoils }
 import ./form { Line, Nudge }
 import ./move { Move }
 import ./notebook { Contents, Notebook, Page }
-import ./rehearsal { Rehearsal }
-import ./trick { Trick }
+import ./rehearsal { Rehearsal, can_be_fitted, example_works }
+import ./trick { Trick, is_same_kind }
 
 pub type Dialog =
   | closed
@@ -188,6 +189,22 @@ pub fn App.shift_move(edit self, offset: Nudge) {
 }
 
 pub fn App.fit_finale(edit self) {
+  claim if can_be_fitted(old @rehearsal) {
+    example_works(@rehearsal) and @rehearsal.step == @rehearsal.finale_step()
+  } else {
+    @rehearsal == old @rehearsal
+  }
+
+  claim @rehearsal.trick == Trick { ..old @rehearsal.trick, finale: @rehearsal.trick.finale }
+  claim is_same_kind(old @rehearsal.trick.finale, @rehearsal.trick.finale)
+  claim @rehearsal.example == old @rehearsal.example
+
+  // No member is sent off to perform a trick that a spectator could spoil.
+  claim if @notice == "Fitted. The trick now works every time." {
+    @rehearsal.report.verdict is :certain
+      and every run: List<Int> { not spoils(@rehearsal.trick, run) }
+  }
+
   (trick, step) = (@rehearsal.trick, @rehearsal.step)
   @notice = if trick.finale is :odd_one_out {
     "This finale has no number to fit."

@@ -5,7 +5,7 @@ import ./checker { Report, spoils }
 import ./counting { choices_to_follow }
 import ./move { Move }
 import ./packet { Packet }
-import ./trick { Trick, is_finished, is_run }
+import ./trick { Trick, is_finished, is_run, is_same_kind, layout_after }
 
 // Step 0 is the start, step n is just after move n, and the last step is the finale.
 pub type Rehearsal {
@@ -44,9 +44,31 @@ pub fn Rehearsal.rename(edit self, take name: Text) {
   @report = checker.check(@trick)
 }
 
+// The example can be played to its end, and has there what the finale's number is about.
+pub spec fn can_be_fitted(rehearsal: Rehearsal) -> Bool {
+  ending = layout_after(rehearsal.trick, rehearsal.example) else return false
+  match rehearsal.trick.finale {
+    :chosen_at(_) => ending.chosen_at is not none
+    :odd_one_out => false
+    :face_up(_) => true
+  }
+}
+
+pub spec fn example_works(rehearsal: Rehearsal) -> Bool {
+  layout_after(rehearsal.trick, rehearsal.example) is some(ending)
+    and rehearsal.trick.finale.works(ending)
+}
+
 // Gives the finale the number that the example ends with, and goes to the finale. Returns false if
 // there's no such number.
 pub fn Rehearsal.fit_finale(edit self) -> Bool {
+  claim result == can_be_fitted(old self)
+  claim if result { example_works(self) and @step == @finale_step() } else { self == old self }
+
+  // Only the finale's number changes.
+  claim @trick == Trick { ..old @trick, finale: @trick.finale }
+  claim is_same_kind(old @trick.finale, @trick.finale) and @example == old @example
+
   ending = @trick.replay(@example) else return false
   finale = @trick.finale.fitted_to(ending.layout) else return false
   if finale != @trick.finale {

@@ -30,9 +30,22 @@ pub fn Finale.works(self, layout: Layout) -> Bool {
   }
 }
 
+pub spec fn is_same_kind(one: Finale, other: Finale) -> Bool {
+  match one {
+    :chosen_at(_) => other is :chosen_at(_)
+    :odd_one_out => other is :odd_one_out
+    :face_up(_) => other is :face_up(_)
+  }
+}
+
 // The same kind of promise, with the number that this layout has. Returns none if the promise has
 // no number, or is about a card that hasn't been chosen.
 pub fn Finale.fitted_to(self, layout: Layout) -> Finale? {
+  claim match result {
+    some(finale) => is_same_kind(self, finale) and finale.works(layout)
+    none => self is :odd_one_out or (self is :chosen_at(_) and layout.chosen_at is none)
+  }
+
   match self {
     :chosen_at(_) => :chosen_at((try layout.chosen_at) + 1)
     :odd_one_out => none
