@@ -1,9 +1,12 @@
 // The toy on a screen of 80 by 24. A Session runs the view with no terminal.
+import io
 import extra/term_ui as ui
 import extra/tui
 import ./app { App }
+import ./book
 import ./notebook { Notebook }
 import ./trick { Trick }
+import ./trick_file
 import ./view
 
 pub const up = "\x1b[A"
@@ -14,6 +17,10 @@ pub const escape = "\x1b"
 pub const home = "\x1b[H"
 pub const end = "\x1b[F"
 
+// What `b7au` and `b7aw` make. They have the same name, and as many cards and moves.
+pub const dealing = Trick { ..book.blank, moves: [:down_under] + book.blank.moves }
+pub const turning = Trick { ..book.blank, moves: [:turn_packet] + book.blank.moves }
+
 // Every desk has this notebook, on the test's own disk.
 pub fn club() -> Notebook { Notebook { folder: "club" } }
 
@@ -21,6 +28,12 @@ pub fn kept() -> List<Trick> { club().contents().pages.map(page => page.trick) }
 
 pub fn put(tricks: [Trick]) {
   for trick in tricks { expect club().keep(trick) == :kept }
+}
+
+// Puts a file in the notebook by hand, as when it comes from another member's.
+pub fn copy_in(file: Str, trick: Trick) {
+  io.make_folders("club")
+  io.save("club/{file}", trick_file.encode(trick))
 }
 
 pub data Desk { app: App, session: ui.Session }

@@ -1,0 +1,74 @@
+// Keeping a trick when the notebook has others of its name.
+import system { FakeDisk, FakeLog }
+import ./book
+import ./desk { Desk, copy_in, dealing, down, escape, kept, turning }
+import ./onlooker { listed }
+
+with Fs, Disk, FileInfo, FileControl = FakeDisk.new(), Log = FakeLog.new()
+
+const usual_question = "The notebook already has a different \"My New Trick\""
+const has_two = "The notebook has 2 tricks called \"My New Trick\"."
+
+fn offers_only_n_and_escape(screen: Str) -> Bool {
+  screen.contains("│  n give mine another name  Esc keep nothing  ")
+}
+
+test "changing one of two namesakes replaces neither, and n keeps it under another name" {
+  (file, to_turning) = each(("my-new-trick-2.txt", down), ("copy.txt", ""))
+  copy_in("my-new-trick-1.txt", dealing)
+  copy_in(file, turning)
+  before = copy Fs.files
+  var desk = Desk.new(book.nine_cards)
+  _ = desk.press("o{to_turning}\r")
+  expect desk.app.rehearsal.trick == turning
+
+  screen = desk.press("aek")
+  expect screen.contains(has_two) and offers_only_n_and_escape(screen)
+  expect desk.press("y") == screen and Fs.files == before
+  expect desk.press("nTurned\r").contains("Kept \"Turned\".")
+  expect listed(desk.press("o"))
+    == ["My New Trick 8 cards, 2 moves", "My New Trick 8 cards, 2 moves", "Turned 8 cards, 3 moves"]
+  for path, contents in before { expect Fs.files[path] == contents }
+}
+
+test "a namesake is kept already, and can be replaced once the other has been removed" {
+  copy_in("my-new-trick-1.txt", dealing)
+  copy_in("my-new-trick-2.txt", turning)
+  var desk = Desk.new(book.nine_cards)
+  expect desk.press("o\rk").contains("Kept \"My New Trick\".") and Fs.files.size == 2
+
+  table = desk.press("ae")
+  expect desk.press("qk").contains(has_two)
+  expect desk.press(escape) == table and not desk.session.has_quit()
+  expect desk.press("o{down}xy{escape}k").contains(usual_question)
+  _ = desk.press("y")
+  expect kept() == [desk.app.rehearsal.trick] and kept()[0].moves.size == 3
+}
+
+test "y replaces nothing if a namesake arrives while the usual question is up" {
+  copy_in("my-new-trick-1.txt", dealing)
+  var desk = Desk.new(book.nine_cards)
+  expect desk.press("o\raek").contains(usual_question)
+  copy_in("my-new-trick-2.txt", turning)
+  before = copy Fs.files
+  screen = desk.press("y")
+  expect Fs.files == before and screen.contains(has_two) and not screen.contains("Someone")
+}
+
+test "identical namesakes are counted too, wherever k is taken" {
+  for file in ["a", "b", "c"] { copy_in(file, dealing) }
+  var desk = Desk.new(turning)
+  (keys, back_at) = each(
+    ("k", "q quit"),
+    ("pk", "Cue card"),
+    ("qk", "q quit"),
+    ("b1k", "q quit"),
+    ("o\rk", "q quit"),
+  )
+
+  screen = desk.press(keys)
+  expect screen.contains("The notebook has 3 tricks called \"My New Trick\".")
+  expect desk.press("y") == screen and desk.press("n\r") == screen
+  expect desk.press(escape).contains(back_at) and desk.app.rehearsal.trick == turning
+  expect kept() == List.filled(3, dealing) and not desk.session.has_quit()
+}
