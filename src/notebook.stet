@@ -116,6 +116,12 @@ fn keep_in(folder: io.Folder, trick: Trick, agreed: Page?) -> Outcome {
       and found.pages.has(page)
   }
 
+  // A member knows a trick by its name, so a name that two tricks have can't say which may go.
+  claim before io.Folder.save(_, _, _) {
+    last contents_of returned found
+      and found.pages.count(page => page.trick.name == trick.name) == 1
+  }
+
   claim never uses files except [
     files.read,
     io.Folder.lock,
