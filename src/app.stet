@@ -7,7 +7,7 @@ import ./book
 import ./checker { spoils }
 import ./form { Line, Nudge }
 import ./move { Move }
-import ./notebook { Contents, Notebook, Page }
+import ./notebook { Clash, Contents, Notebook, Page }
 import ./rehearsal { Rehearsal, can_be_fitted, example_works }
 import ./trick { Trick, is_same_kind }
 
@@ -21,6 +21,7 @@ pub type Dialog =
   | cue_card(is_only_copy: Bool)
   | leaving(Departure)
   | name_is_taken(by: Page, Sequel)
+  | needs_another_name(Clash, Sequel)
   | renaming(Text, Sequel)
   | notebook(Listing)
   | no_notebook(why: Text)

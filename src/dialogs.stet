@@ -11,7 +11,7 @@ import ./cue_card
 import ./deal { Deal }
 import ./keys { hints, is_typed, notice }
 import ./move { Move }
-import ./notebook { Page }
+import ./notebook { Clash, Page }
 import ./trick { Trick }
 import ./words
 
@@ -61,6 +61,7 @@ pub fn show(edit app: App) {
     :cue_card(is_only_copy) => preview(edit app, is_only_copy)
     :leaving(departure) => confirm_leaving(edit app, departure)
     :name_is_taken(page, sequel) => confirm_overwriting(edit app, page, sequel)
+    :needs_another_name(clash, sequel) => ask_for_another_name(edit app, clash, sequel)
     :renaming(_, sequel) => rename_and_keep(edit app, sequel)
     :notebook(listing) => list_notebook(edit app, listing)
     :no_notebook(why) => explain_no_notebook(edit app, why)

@@ -26,6 +26,7 @@ pub fn App.keep(edit self, sequel: Sequel, agreed: Page? = none) {
       @dialog = :name_is_taken(page, sequel)
       if agreed is not none { @notice = "Someone has just changed it." }
     }
+    :needs_another_name(clash) => @dialog = :needs_another_name(clash, sequel)
   }
 }
 

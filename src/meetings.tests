@@ -194,9 +194,9 @@ test "whatever stops a keep, no trick is lost, and one that's called kept is the
     has_both = is_replacing and has_disk_errors and found == [row(8), row(9)]
     expect found == [row(9)] or (found == before and not was_called_kept) or has_both
 
-    // Nothing that was left behind gets in the way.
+    // Nothing that was left behind gets in the way, but neither of two namesakes is replaced.
     _ = press(start(), "{ours(10)}ky")
-    expect found_next_time() == if has_both { [row(10), row(9)] } else { [row(10)] }
+    expect found_next_time() == if has_both { found } else { [row(10)] }
   })
 }
 

@@ -18,7 +18,10 @@ pub data Page { file: Text, trick: Trick }
 // The pages are in alphabetical order. `damaged` names the files that aren't pages.
 pub data Contents { pages: List<Page> = [], damaged: List<Text> = [] }
 
-pub type Outcome = kept | name_is_taken(by: Page)
+pub type Outcome = kept | name_is_taken(by: Page) | needs_another_name(Clash)
+
+// Why no trick of that name may be replaced, even by agreement.
+pub type Clash = namesakes(count: Size)
 
 // Why the notebook couldn't be used, in words that are short enough for the footer.
 pub data Trouble { why: Text }
@@ -97,7 +100,7 @@ fn trick_in(folder: io.Folder, file: Str) -> Trick? {
 }
 
 // Puts the trick in the notebook, unless another has its name. That one is replaced only if it's
-// still just the page that the member has `agreed` to replace.
+// the only one, and is still just the page that the member has `agreed` to replace.
 pub fn Notebook.keep(self, trick: Trick, agreed: Page? = none) -> Outcome {
   require trick_file.is_allowed(trick)
 
@@ -143,6 +146,8 @@ fn keep_in(folder: io.Folder, trick: Trick, agreed: Page?) -> Outcome {
   if is_safe_in(folder, pages, trick) { return :kept }
 
   namesakes = pages.filter(page => page.trick.name == trick.name)
+  if namesakes.size > 1 { return :needs_another_name(:namesakes(namesakes.size)) }
+
   if agreed is some(page) and namesakes.has(page) {
     folder.save(page.file, trick_file.encode(trick))
   } else if namesakes.first() is some(page) {

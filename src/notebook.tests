@@ -62,8 +62,9 @@ test "agreeing to replace one trick isn't agreeing to replace what has taken its
   expect io.read_text("club/tricks/{page.file}") == "\{"
 }
 
-test "a file that's copied in is a page too, and only one of two namesakes is replaced" {
+test "a file that's copied in is a page too, and neither of two namesakes is replaced" {
   _ = club().keep(ours)
+  page = taken_by(theirs)
   io.save(
     "club/tricks/x",
     each("", "\u{feff}", "\r\n", " ".repeat(20).bytes) + trick_file.encode(theirs),
@@ -71,7 +72,8 @@ test "a file that's copied in is a page too, and only one of two namesakes is re
   expect club().keep(theirs) == :kept and tricks() == [ours, theirs]
 
   third = Trick { ..ours, size: 10 }
-  expect club().keep(third, taken_by(third)) == :kept and tricks() == [third, theirs]
+  expect club().keep(third, page) == :needs_another_name(:namesakes(2))
+  expect tricks() == [ours, theirs]
 }
 
 type Damage = cut_short | emptied | not_text | unreadable | made_a_folder | made_a_link

@@ -39,6 +39,20 @@ fn confirm_overwriting(edit state: App, page: Page, sequel: Sequel) {
   })
 }
 
+fn ask_for_another_name(edit state: App, clash: Clash, sequel: Sequel) {
+  closable(edit state, "Give yours another name?", (edit app) => {
+    name = quoted_name(app.rehearsal.trick)
+    ui.text(match clash {
+      :namesakes(count) => "The notebook has {count} tricks called {name}."
+    })
+
+    ui.separator()
+    hints([("n", "give mine another name"), ("Esc", "keep nothing")])
+    if is_typed('n') { app.dialog = :renaming("", sequel) }
+    if ui.is_pressed(:escape) { app.return_from_keeping(sequel) }
+  })
+}
+
 fn rename_and_keep(edit state: App, sequel: Sequel) {
   closable(edit state, "Name the trick", (edit app) => {
     if edit app.dialog is :renaming(typed, _)
