@@ -1,8 +1,9 @@
 // Keeping a trick when the notebook has others of its name.
 import system { FakeDisk, FakeLog }
 import ./book
-import ./desk { Desk, copy_in, dealing, down, escape, kept, turning }
+import ./desk { Desk, copy_in, dealing, down, escape, kept, put, turning }
 import ./onlooker { listed }
+import ./trick { Trick }
 
 with Fs, Disk, FileInfo, FileControl = FakeDisk.new(), Log = FakeLog.new()
 
@@ -71,4 +72,42 @@ test "identical namesakes are counted too, wherever k is taken" {
   expect desk.press("y") == screen and desk.press("n\r") == screen
   expect desk.press(escape).contains(back_at) and desk.app.rehearsal.trick == turning
   expect kept() == List.filled(3, dealing) and not desk.session.has_quit()
+}
+
+const is_being_opened = "You're opening a different \"My New Trick\", so yours needs another name."
+
+const other = Trick { ..book.blank, name: "Other" }
+
+test "keeping first never replaces the trick that's being opened" {
+  put([dealing])
+  var desk = Desk.new(book.nine_cards)
+  screen = desk.press("b7awo\rk")
+  expect desk.press("y") == screen and kept() == [dealing]
+  expect screen.contains(is_being_opened) and offers_only_n_and_escape(screen)
+  expect desk.press("n\r") == screen
+
+  turned = Trick { ..turning, name: "Turned" }
+  expect desk.press("nTurned\r").contains("at the start")
+  expect kept() == [dealing, turned] and desk.app.rehearsal.trick == dealing
+  _ = desk.press("u")
+  expect desk.app.rehearsal.trick == turned
+}
+
+test "taking the name of the trick that's being opened doesn't replace it either" {
+  put([dealing, other])
+  var desk = Desk.new(turning)
+  expect desk.press("o{down}\rknOther\ry").contains("You're opening a different \"Other\", so")
+  expect kept() == [dealing, other]
+
+  // It's only spared while it's being opened.
+  expect desk.press("{escape}ky").contains("Kept \"Other\".")
+  expect kept() == [dealing, Trick { ..turning, name: "Other" }]
+}
+
+test "keeping first may replace a trick that isn't the one being opened" {
+  put([dealing, other])
+  var desk = Desk.new(turning)
+  expect desk.press("o{down}\rk").contains(usual_question)
+  _ = desk.press("y")
+  expect kept() == [turning, other] and desk.app.rehearsal.trick == other
 }
