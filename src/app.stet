@@ -1,6 +1,7 @@
 // The state of the interface, and what the user can do to it.
 part browsing, keeping
 
+import io
 import printf
 import unicode
 import ./book

@@ -11,6 +11,14 @@ pub fn App.keep(edit self, sequel: Sequel, agreed: Page? = none) {
     or (@rehearsal == old @rehearsal and @is_quitting == old @is_quitting)
   claim if sequel is not :depart(_) { @rehearsal == old @rehearsal and @past == old @past }
 
+  // The only file that's written over holds a trick of another name than the one being opened.
+  claim before io.Folder.save(_, file, _) {
+    if sequel is :depart(:notebook(picked)) {
+      last notebook.contents_of returned found
+        and any page in found.pages { page.file == file and page.trick.name != picked.trick.name }
+    }
+  }
+
   outcome = @notebook.keep(@rehearsal.trick, agreed) catch trouble {
     @notice = "Couldn't keep it: {trouble.why}."
     return @return_from_keeping(sequel)

@@ -1,9 +1,12 @@
 // Keeping a trick when the notebook has others of its name.
+import io
 import system { FakeDisk, FakeLog }
 import ./book
-import ./desk { Desk, copy_in, dealing, down, escape, kept, put, turning }
+import ./desk { Desk, club, copy_in, dealing, down, end, escape, kept, put, turning }
+import ./notebook { Page }
 import ./onlooker { listed }
 import ./trick { Trick }
+import ./trick_file { decode }
 
 with Fs, Disk, FileInfo, FileControl = FakeDisk.new(), Log = FakeLog.new()
 
@@ -110,4 +113,60 @@ test "keeping first may replace a trick that isn't the one being opened" {
   expect desk.press("o{down}\rk").contains(usual_question)
   _ = desk.press("y")
   expect kept() == [turning, other] and desk.app.rehearsal.trick == other
+}
+
+type Answer = yes | rename(Text) | someone_copies_in(Trick)
+
+const shelves: List<List<Trick>> = [
+  [dealing],
+  [other],
+  [dealing, other],
+  [dealing, turning],
+  [dealing, other, other],
+]
+
+const series_of_answers: List<List<Answer>> = [
+  [:yes],
+  [:rename(""), :yes],
+  [:rename(other.name), :yes],
+  [:rename(other.name), :rename(dealing.name), :yes],
+  [:someone_copies_in(dealing), :yes],
+  [:someone_copies_in(other), :rename(other.name), :yes],
+]
+
+test "however k is reached and answered, just a sole namesake that isn't being opened goes" {
+  for index, trick in each(shelves) { copy_in("{index}", trick) }
+  var before = club().contents().pages, desk = Desk.new(Trick { ..book.blank, size: 9 })
+  (keys, picked): (Text, Page?) = each(
+    ("k", none),
+    ("pk", none),
+    ("qk", none),
+    ("b1k", none),
+    ("o\rk", before.first()),
+    ("o{end}\rk", before.last()),
+  )
+
+  var screen = desk.press(keys)
+  for answer in each(series_of_answers) {
+    if not screen.contains("Esc keep nothing") { break }
+    mine = desk.app.rehearsal.trick
+    match answer {
+      :yes => screen = desk.press("y")
+      :rename(name) => screen = desk.press("n{name}\r")
+      :someone_copies_in(trick) => {
+        copy_in("copy", trick)
+        before.push(Page { file: "copy", trick })
+      }
+    }
+
+    for page in before {
+      is_sole_namesake = before.filter(found => found.trick.name == mine.name) == [page]
+      goes = answer is :yes and is_sole_namesake and picked != page
+      expect decode(io.read("club/{page.file}")) == if goes { mine } else { page.trick }
+    }
+  }
+
+  if picked is some(page) and desk.app.dialog is :closed {
+    expect desk.app.rehearsal.trick == page.trick
+  }
 }
