@@ -18,7 +18,7 @@ None.
 12. The toy reads and writes the notebook's folder, and nothing else. Editing and undo never change it.
 13. Once `f` has fitted the finale, the example on the table works.
 14. `f` changes nothing in a trick but its finale's number, and none of the example's choices.
-15. Keeping replaces a trick only if it's the notebook's one trick of that name, and the member has agreed.
+15. Keeping replaces a trick only if it's the notebook's one trick of that name, isn't the one being opened, and the member has agreed.
 
 ## Other rules
 - A packet has 2 to 52 cards and starts face down. A deal has 2 to 10 piles.
@@ -44,10 +44,11 @@ None.
 - `k` keeps the name, size, moves and finale, whatever the name or verdict, and leaves the step, the example and undo alone. The folder is made then, if it's missing. A trick that's there already isn't kept twice.
 - If one different trick has exactly that name, capitals included, `y` replaces it, `n` takes another name and tries again, and Esc keeps nothing. That naming can be undone like any other, and a blank name asks again.
 - If the notebook lists two or more tricks of that name, even identical ones, keeping a different one says `The notebook has 2 tricks called "NAME".`, with the true count, and offers only `n` and Esc. So does a `y` if the second arrived while the usual question was up.
+- If the one trick of that name is being opened, keeping first says `You're opening a different "NAME", so yours needs another name.`, and offers only `n` and Esc. Once the member's trick is kept, the one that they picked opens.
 - A `y` is only for the trick that was asked about. If another toy has changed that one meanwhile, keeping asks again, and removing says so and removes nothing.
 - A toy waits up to five seconds for another to finish changing the notebook, and then says that it's busy.
 - The list is alphabetical, ignoring capitals and accents. It's read when it opens, and when it comes back after a question.
-- Enter and `x` go by what the selected trick's file holds by then, and say so if the trick has gone. So if `k` replaces the very trick that's being opened, it's the new one that opens.
+- Enter and `x` go by what the selected trick's file holds by then, and say so if the trick has gone.
 - Anything in the folder that isn't a trick that the keys could make counts as damaged, including a link, a subfolder or some other document. Names that begin with a dot are passed over. The list counts the damaged files, and names the first. A file that can't be read counts for as long as that lasts, so a trick may be kept beside it under the same name.
 - A trick's name is the one inside its file, so files may be renamed or copied in. If two then have one name, both are listed, and `x` removes just the one that's selected.
 - A name that's too long for a row of the list or the footer ends in "…" there, as does one of over 400 columns in a question. It's kept whole.

@@ -90,12 +90,15 @@ test "a trick that has been replaced since it was listed opens as it is now" {
   expect desk.app.rehearsal.trick == newer
 }
 
-test "if k replaces the trick that's being opened, what's called kept is on the table" {
+test "the trick that's being opened is spared even if it has changed since it was picked" {
   put([almost])
   newer = Trick { ..almost, size: 16 }
-  var desk = Desk.new(newer)
-  expect desk.press("o\rky").contains("Kept \"almost\".")
-  expect desk.app.rehearsal.trick == newer and kept() == [newer]
+  var desk = Desk.new(Trick { ..almost, size: 17 }), other = Desk.new(newer)
+  _ = desk.press("o\r")
+  _ = other.press("ky")
+  expect desk.press("ky").contains("You're opening a different") and kept() == [newer]
+  _ = desk.press("nMine\r")
+  expect desk.app.rehearsal.trick == newer
 }
 
 test "a trick that's damaged after it was listed isn't opened" {

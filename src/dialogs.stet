@@ -17,6 +17,9 @@ import ./words
 
 const usual_width = cue_card.width + 6
 
+// For a sentence that the usual width would break just before its end.
+const wide_width = 78
+
 const move_menu: List<(Char, Text, Move)> = [
   ('p', "Pick a card", :counted(:choose, :anything)),
   ('c', "Cut the packet", :counted(:cut, :anything)),

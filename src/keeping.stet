@@ -19,7 +19,8 @@ pub fn App.keep(edit self, sequel: Sequel, agreed: Page? = none) {
     }
   }
 
-  outcome = @notebook.keep(@rehearsal.trick, agreed) catch trouble {
+  opening: Page? = if sequel is :depart(:notebook(picked)) { picked } else { none }
+  outcome = @notebook.keep(@rehearsal.trick, agreed, opening) catch trouble {
     @notice = "Couldn't keep it: {trouble.why}."
     return @return_from_keeping(sequel)
   }

@@ -21,7 +21,7 @@ pub data Contents { pages: List<Page> = [], damaged: List<Text> = [] }
 pub type Outcome = kept | name_is_taken(by: Page) | needs_another_name(Clash)
 
 // Why no trick of that name may be replaced, even by agreement.
-pub type Clash = namesakes(count: Size)
+pub type Clash = namesakes(count: Size) | is_being_opened
 
 // Why the notebook couldn't be used, in words that are short enough for the footer.
 pub data Trouble { why: Text }
@@ -100,15 +100,18 @@ fn trick_in(folder: io.Folder, file: Str) -> Trick? {
 }
 
 // Puts the trick in the notebook, unless another has its name. That one is replaced only if it's
-// the only one, and is still just the page that the member has `agreed` to replace.
-pub fn Notebook.keep(self, trick: Trick, agreed: Page? = none) -> Outcome {
+// the only one, isn't the page that the member is `opening`, and is still just the page that
+// they've `agreed` to replace.
+pub fn Notebook.keep(self, trick: Trick, agreed: Page? = none, opening: Page? = none) -> Outcome {
   require trick_file.is_allowed(trick)
 
   path = @path()
-  keep_in(io.Folder.open_or_create(path), trick, agreed) catch error { fail trouble(error) }
+  keep_in(io.Folder.open_or_create(path), trick, agreed, opening) catch error {
+    fail trouble(error)
+  }
 }
 
-fn keep_in(folder: io.Folder, trick: Trick, agreed: Page?) -> Outcome {
+fn keep_in(folder: io.Folder, trick: Trick, agreed: Page?, opening: Page?) -> Outcome {
   // The only file that's written over is the one that was agreed, and only if it has just been read
   // and still had that trick.
   claim before io.Folder.save(_, file, _) {
@@ -147,6 +150,11 @@ fn keep_in(folder: io.Folder, trick: Trick, agreed: Page?) -> Outcome {
 
   namesakes = pages.filter(page => page.trick.name == trick.name)
   if namesakes.size > 1 { return :needs_another_name(:namesakes(namesakes.size)) }
+
+  // This goes by the name, since the file may have been changed or renamed since it was picked.
+  if namesakes.size == 1 and opening is some(picked) and picked.trick.name == trick.name {
+    return :needs_another_name(:is_being_opened)
+  }
 
   if agreed is some(page) and namesakes.has(page) {
     folder.save(page.file, trick_file.encode(trick))

@@ -40,10 +40,11 @@ fn confirm_overwriting(edit state: App, page: Page, sequel: Sequel) {
 }
 
 fn ask_for_another_name(edit state: App, clash: Clash, sequel: Sequel) {
-  closable(edit state, "Give yours another name?", (edit app) => {
+  closable(edit state, "Give yours another name?", wide_width, (edit app) => {
     name = quoted_name(app.rehearsal.trick)
     ui.text(match clash {
       :namesakes(count) => "The notebook has {count} tricks called {name}."
+      :is_being_opened => "You're opening a different {name}, so yours needs another name."
     })
 
     ui.separator()
