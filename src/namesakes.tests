@@ -3,7 +3,7 @@ import io
 import system { FakeDisk, FakeLog }
 import ./book
 import ./desk { Desk, club, copy_in, dealing, down, end, escape, kept, put, turning }
-import ./notebook { Page }
+import ./notebook { Notebook, Page }
 import ./onlooker { listed }
 import ./trick { Trick }
 import ./trick_file { decode }
@@ -168,5 +168,22 @@ test "however k is reached and answered, just a sole namesake that isn't being o
 
   if picked is some(page) and desk.app.dialog is :closed {
     expect desk.app.rehearsal.trick == page.trick
+  }
+}
+
+test "a namesake's file can be copied in from another notebook under its own name" {
+  var mine = Desk.new(book.nine_cards), friends = Desk.new(book.nine_cards)
+  friends.app.notebook = Notebook { folder: "friend" }
+  _ = mine.press("b7auk")
+  _ = friends.press("b7awk")
+  (file, shared_file) = (io.list_names("club")[0], io.list_names("friend")[0])
+  io.copy_file("friend/{shared_file}", "club/{shared_file}")
+  expect kept().size == 2 and kept().has(dealing) and kept().has(turning)
+  expect file.starts_with("my-new-trick") and shared_file.starts_with("my-new-trick")
+
+  for row, trick in kept() {
+    expect listed(mine.press("b1o")).size == 2
+    _ = mine.press("{down.repeat(row)}\r")
+    expect mine.app.rehearsal.trick == trick
   }
 }
