@@ -170,3 +170,22 @@ test "of three who replace one page at once, just one does" {
   expect outcomes.count(outcome => outcome is :kept) == 1
   expect tricks() == [Trick { ..ours, size: 9 + winner }]
 }
+
+// Members often start from the same trick, and a file keeps its name when its trick is replaced.
+test "pooling notebooks' files loses no trick, however alike they began" {
+  name = each("Ours", "♠", "z".repeat(300))
+  is_changed_later = each(false, true)
+  io.make_folders("club/tricks")
+  var pooled = List<Trick>()
+  for size in 2..=52 {
+    (own, trick) = (Notebook { folder: "member-{size}" }, Trick { ..ours, name, size })
+    if is_changed_later { _ = own.keep(Trick { ..ours, name }) }
+    expect own.keep(trick, own.contents().pages.first()) == :kept
+    pooled.push(trick)
+
+    file = own.contents().pages[0].file
+    io.copy_file("member-{size}/{file}", "club/tricks/{file.lower_ascii()}")
+  }
+
+  expect tricks().size == pooled.size and tricks().sorted_by(trick => trick.size) == pooled
+}
