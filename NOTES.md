@@ -1,7 +1,7 @@
 # Notes
 
 ## Open questions
-None.
+- Should replacing a trick give its file a new name? The ticket says that existing files keep their names, so it doesn't. But if a member shares a file, and either of them then replaces its trick, two notebooks have different tricks under one file name. README.md warns of that.
 
 ## Rules that must always hold
 1. No move loses or duplicates a card.
@@ -50,5 +50,6 @@ None.
 - The list is alphabetical, ignoring capitals and accents. It's read when it opens, and when it comes back after a question.
 - Enter and `x` go by what the selected trick's file holds by then, and say so if the trick has gone.
 - Anything in the folder that isn't a trick that the keys could make counts as damaged, including a link, a subfolder or some other document. Names that begin with a dot are passed over. The list counts the damaged files, and names the first. A file that can't be read counts for as long as that lasts, so a trick may be kept beside it under the same name.
+- A new file's name is up to 40 characters of the trick's name, in lower-case letters, digits and hyphens, then a number and 12 random hex digits. A file is never renamed.
 - A trick's name is the one inside its file, so files may be renamed or copied in. If two then have one name, both are listed, and `x` removes just the one that's selected.
 - A name that's too long for a row of the list or the footer ends in "…" there, as does one of over 400 columns in a question. It's kept whole.

@@ -3,7 +3,7 @@ import io
 import system { FakeDisk, FakeLog }
 import extra/term_ui as ui
 import ./book
-import ./desk { Desk, club, down, end, escape, home, kept, put, right, up }
+import ./desk { Desk, club, copy_in, down, end, escape, home, kept, put, right, up }
 import ./onlooker { listed }
 import ./trick { Trick }
 
@@ -102,7 +102,8 @@ test "the trick that's being opened is spared even if it has changed since it wa
 }
 
 test "a trick that's damaged after it was listed isn't opened" {
-  put([almost, hummer])
+  copy_in("almost-1.txt", almost)
+  put([hummer])
   mine = Trick { ..book.blank, name: "Mine" }
   (before, after) = each(("o", "\r"), ("o\r", "y"))
   var desk = Desk.new(mine)
@@ -178,10 +179,9 @@ test "the list says why a trick couldn't be removed" {
 }
 
 test "another trick that has taken the selected one's file isn't opened or removed" {
-  put([almost])
-  var desk = Desk.new(book.blank), other = Desk.new(Trick { ..almost, name: "ALMOST" })
+  copy_in("almost-1.txt", almost)
+  var desk = Desk.new(book.blank)
   _ = desk.press("o")
-  _ = other.press("oxy{escape}k")
-  expect Fs.files.keys() == ["club/almost-1.txt"]
+  copy_in("almost-1.txt", Trick { ..almost, name: "ALMOST" })
   expect desk.press(each("\r", "x")).contains("\"almost\" is no longer in the notebook.")
 }

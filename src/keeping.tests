@@ -131,7 +131,7 @@ test "two toys go by what's in the notebook at that moment" {
 test "q asks if the kept copy has been damaged, or can't be read" {
   var desk = Desk.new(ours)
   _ = desk.press("k")
-  if each(false, true) { Fs.files["club/ours-1.txt"] = ['{'] } else { Fs.denied = ["club"] }
+  if each(false, true) { Fs.files[Fs.files.keys()[0]] = ['{'] } else { Fs.denied = ["club"] }
   expect desk.press("q").contains("isn't saved")
 }
 

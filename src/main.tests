@@ -86,7 +86,7 @@ test "the notebook is the folder that's named, or else in the user's data folder
   Env.arguments = arguments.words().map(word => copy word)
   for name in variables.words() { Env.vars[name] = "/here/{name}" }
   _ = printed_after("kq")
-  expect Fs.files.keys() == ["{folder}/three-piles-twice-1.txt"]
+  expect Fs.files.size == 1 and Fs.files.keys()[0].starts_with("{folder}/three-piles-twice-")
 }
 
 test "the toy works without a home folder, and says why it can't keep a trick" {

@@ -91,17 +91,18 @@ fn remove_and_keep_again(toy: HostProcess) {
 }
 
 fn carry_on_after_damage() {
-  whole = read_file("club/almost-1.txt") else panic("it has no file")
+  path = files().first_where(file => file.starts_with("club/almost-")) else panic("it has no file")
+  whole = read_file(path) else panic("its file can't be read")
   half = whole[..whole.size / 2]
-  write_file("club/almost-1.txt", half)
+  write_file(path, half)
 
   toy = start()
   list = press(toy, "o")
   expect listed(list) == [fifteen_mended]
-  expect list.contains("1 damaged file") and list.contains("almost-1.txt")
+  expect list.contains("1 damaged file") and list.contains(path.trim_prefix("club/"))
   expect press(toy, "\r").starts_with(" Fifteen Mended")
   expect listed(press(toy, "b7nalmost\rko")) == ["almost 8 cards, 1 move", fifteen_mended]
-  expect read_file("club/almost-1.txt") == half
+  expect read_file(path) == half
 }
 
 test "tricks are kept, replaced, removed and damaged, from one meeting to the next" with scenarios {

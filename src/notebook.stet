@@ -1,5 +1,6 @@
 // The folder where tricks are kept, a file for each. Other toys may share it, so nothing about it
 // is remembered from one call to the next.
+import codec
 import io
 import json
 import text_search
@@ -8,6 +9,9 @@ import ./trick_file
 
 // How long to wait while another toy changes the notebook. The screen is frozen meanwhile.
 const patience = 5s
+
+// Enough that among a thousand files whose names begin alike, a clash has odds of 1 in 500 million.
+const random_bytes = 6
 
 // There's no folder if none was named, and the user has no data folder either.
 pub data Notebook { folder: Path? }
@@ -167,12 +171,18 @@ fn keep_in(folder: io.Folder, trick: Trick, agreed: Page?, opening: Page?) -> Ou
   :kept
 }
 
-// Some disks ignore capitals, so a name that differs only by those isn't free.
+// The number lists tricks whose names come out alike in the order that they were kept. The end
+// tells the file from those of other notebooks. It's random, and not a hash of the trick, because a
+// file keeps its name when its trick is replaced.
 fn free_name(folder: io.Folder, trick: Trick) -> Text {
-  taken = Set.of(folder.list_names().map(file => file.lower_ascii()))
+  (files, stem) = (folder.list_names(), trick_file.stem_for(trick))
+  taken = Set.of(files.filter_map(file => {
+    (try file.strip_prefix("{stem}-")).trim_suffix(".txt").cut('-').0.to_int()
+  }))
+
   var number = 1
-  while taken.has(trick_file.name_for(trick, number)) { number += 1 }
-  trick_file.name_for(trick, number)
+  while taken.has(number) { number += 1 }
+  "{stem}-{number}-{codec.hex(Random.bytes(random_bytes))}.txt"
 }
 
 // Removes the page, unless it's no longer just as it was. Returns whether it did.

@@ -23,7 +23,35 @@ fn taken_by(trick: Trick, agreed: Page? = none) -> Page {
 test "the folder is made when a trick is first kept, and a trick is only kept once" {
   expect club().contents() == Contents {} and not io.exists("club")
   expect club().keep(ours) == :kept and club().keep(ours) == :kept
-  expect tricks() == [ours] and Fs.files.keys() == ["club/tricks/ours-1.txt"]
+  expect tricks() == [ours] and Fs.files.size == 1
+  expect Fs.files.keys()[0].starts_with("club/tricks/ours-")
+}
+
+test "a file is named after its trick" {
+  (name, start) = each(
+    ("Fifteen Mended", "fifteen-mended-1"),
+    ("../up", "up-1"),
+    ("A/B", "a-b-1"),
+    ("♠", "trick-1"),
+    ("z".repeat(300), "z".repeat(40) + "-1"),
+  )
+
+  Random.bytes.answer_next([0x00, 0x01, 0x2a, 0x7f, 0xc3, 0xff])
+  _ = club().keep(Trick { ..ours, name })
+  expect io.list_names("club/tricks") == ["{start}-00012a7fc3ff.txt"]
+}
+
+test "no name gives a file that's hidden, long or somewhere else" (name: Text) {
+  file = free_name(io.Folder.open_or_create("club"), Trick { ..ours, name })
+  expect file.size <= 60 and not file.starts_with("-") and not file.starts_with(".")
+  expect file.bytes.all(byte => byte is 'a'..='z' | '0'..='9' | '-' | '.')
+}
+
+test "names that differ only in capitals are listed in the order that they were kept" {
+  Fs.files["club/tricks/ours-1.txt"] = copy trick_file.encode(ours).bytes
+  later: List<Text> = ["ours", "OURS", "oUrs", "ourS", "OUrs"]
+  for name in later { _ = club().keep(Trick { ..ours, name }) }
+  expect names() == [ours.name] + later
 }
 
 test "tricks are listed alphabetically, whatever their capitals and accents" {
@@ -48,6 +76,12 @@ test "a different trick with the same name is replaced only by agreement" {
   page = taken_by(theirs)
   expect page.trick == ours and tricks() == [ours]
   expect club().keep(theirs, page) == :kept and tricks() == [theirs]
+}
+
+test "a file from before names had a random end still opens, and keeps its name" {
+  Fs.files["club/tricks/ours-1.txt"] = copy trick_file.encode(ours).bytes
+  expect tricks() == [ours] and club().keep(theirs, taken_by(theirs)) == :kept
+  expect club().contents() == Contents { pages: [Page { file: "ours-1.txt", trick: theirs }] }
 }
 
 test "agreeing to replace one trick isn't agreeing to replace what has taken its place" {
@@ -81,13 +115,14 @@ type Damage = cut_short | emptied | not_text | unreadable | made_a_folder | made
 test "a damaged file is named, is left alone, and gets in no trick's way" {
   _ = club().keep(book.nearly)
   _ = club().keep(ours)
-  path: Path = "club/tricks/ours-1.txt"
+  damaged = taken_by(theirs).file
+  path: Path = "club/tricks/{damaged}"
   whole = io.read(path)
   match each(Damage.all) {
     :cut_short => io.save(path, whole[..whole.size / 2])
     :emptied => io.save(path, "")
     :not_text => io.save(path, List.filled(100, u8(0xff)))
-    :unreadable => Fs.denied = ["club/tricks/ours-1.txt"]
+    :unreadable => Fs.denied = ["club/tricks/{damaged}"]
     :made_a_folder => {
       io.remove(path)
       io.make_folders(path)
@@ -99,9 +134,9 @@ test "a damaged file is named, is left alone, and gets in no trick's way" {
   }
 
   before = copy Fs.files
-  expect club().contents().damaged == ["ours-1.txt"] and tricks() == [book.nearly]
+  expect club().contents().damaged == [damaged] and tricks() == [book.nearly]
   expect club().keep(theirs) == :kept and tricks() == [book.nearly, theirs]
-  expect club().contents().damaged == ["ours-1.txt"]
+  expect club().contents().damaged == [damaged]
   for file, contents in before { expect Fs.files[file] == contents }
 }
 

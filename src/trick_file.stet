@@ -38,14 +38,14 @@ pub proof fn a_trick_reads_back(trick: Trick) {
   claim if is_allowed(trick) { decode(encode(trick).bytes) == trick }
 }
 
-// A file's name only helps a member to find it, so it keeps to characters that any disk takes.
-// `number` tells apart the tricks whose names come out alike.
-pub fn name_for(trick: Trick, number: Int) -> Text {
+// How the name of the trick's file begins. That only helps a member to find it, so it keeps to
+// characters that any disk takes.
+pub fn stem_for(trick: Trick) -> Text {
   var plain = ""
   for byte in trick.name.lower_ascii().bytes {
     plain.push_char(if byte.is_letter() or byte.is_digit() { Char(byte) } else { ' ' })
   }
 
   stem = plain.trim().first_bytes(stem_bytes).words().list().join("-")
-  "{if stem.is_empty() { "trick" } else { stem }}-{number}.txt"
+  if stem.is_empty() { "trick" } else { stem }
 }

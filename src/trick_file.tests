@@ -62,21 +62,3 @@ test "a file that describes something that the toy doesn't allow is damaged" {
 
   expect saved.contains(good) and decode(saved.replace(good, bad)) is none
 }
-
-test "a file is named after its trick" {
-  (name, file) = each(
-    ("Fifteen Mended", "fifteen-mended-1.txt"),
-    ("../up", "up-1.txt"),
-    ("A/B", "a-b-1.txt"),
-    ("♠", "trick-1.txt"),
-    ("z".repeat(300), "z".repeat(40) + "-1.txt"),
-  )
-
-  expect name_for(Trick { ..book.blank, name }, 1) == file
-}
-
-test "no name gives a file that's hidden, long or somewhere else" (name: Text) {
-  file = name_for(Trick { ..book.blank, name }, 1)
-  expect file.size <= 50 and not file.starts_with("-") and not file.starts_with(".")
-  expect file.bytes.all(byte => byte is 'a'..='z' | '0'..='9' | '-' | '.')
-}
