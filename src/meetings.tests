@@ -160,6 +160,17 @@ test "with a file for its folder, the toy says why it can't keep, and prints" wi
   })
 }
 
+test "a double tap on p prints nothing, and Enter or the question's p prints once" with scenarios {
+  at_the_club(() => {
+    toy = start()
+    preview = press(toy, "b7aupp")
+    expect not toy.terminal_output().contains("\x1b[?1049l") and press(toy, "p") == preview
+    expect preview.contains("Cue card") and preview.contains("This trick isn't kept")
+    card = quit(toy, "\r")
+    expect card.count("My New Trick") == 1 and quit(start(), "b7auqp") == card
+  })
+}
+
 // What the next meeting finds in the notebook, after a power cut. None of it may be damaged.
 fn found_next_time() -> List<Text> {
   power_loss()
