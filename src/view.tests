@@ -229,10 +229,19 @@ test "the book's question shows its keys, however long the name is" {
   expect screen.contains("\"Very Very") and screen.contains("Esc stay")
 }
 
+// Whether the screen says that this key prints and quits.
+fn offers_to_print(screen: Str, event: tui.Event) -> Bool {
+  match event {
+    :key(:enter, _) => screen.contains("Enter print it and quit")
+    :key(:char(letter), _) => screen.contains(" {letter.lower_ascii()} print it and quit")
+    else => false
+  }
+}
+
 // Tries every key that the screen listens for, and goes on from each screen that's new. No edit or
 // undo can turn this trick into one of the book's, since none of those has its name. Each key finds
 // the notebook as the keys before it left it.
-test "whatever is pressed, one's own trick only goes if it's kept or printed, or by y when asked" {
+test "whatever is pressed, one's own trick only goes if it's kept, or by a key that says so" {
   var desks = List<(Desk, Map<Text, List<u8>>)>(), seen = Set<Text>()
   put([book.baby_hummer])
   desks.push((Desk.new(Trick { ..book.blank, name: "My Best" }), Fs.files))
@@ -250,7 +259,8 @@ test "whatever is pressed, one's own trick only goes if it's kept or printed, or
         _ = desk.press("")
         is_replaced = book.tricks.has(desk.app.rehearsal.trick)
         if is_replaced or desk.session.has_quit() {
-          is_printed = desk.app.wants_cue_card and not is_replaced
+          is_printed =
+            desk.app.wants_cue_card and not is_replaced and offers_to_print(screen, event)
           expect is_printed
             or kept().has(before.app.rehearsal.trick)
             or (screen.contains("isn't saved") and event is :key(:char('y' | 'Y'), _))
