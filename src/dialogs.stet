@@ -166,6 +166,6 @@ fn preview(edit state: App, is_only_copy: Bool) {
 
     ui.scroll("card", () => for line in cue_card.lines(app.rehearsal) { ui.label(line) })
     if is_typed('k') { app.keep(:cue_card) }
-    if ui.is_pressed(:enter) or is_typed('p') { app.print_from_preview() }
+    if ui.is_pressed(:enter) { app.print_from_preview() }
   })
 }
