@@ -1,9 +1,11 @@
 // The notebook's list, as a member uses it from the keys.
+import file_details
 import io
 import system { FakeDisk, FakeLog }
 import extra/term_ui as ui
 import ./book
-import ./desk { Desk, club, copy_in, down, end, escape, home, kept, put, right, up }
+import ./desk { Desk, club, copy_in, dealing, down, end, escape, home, kept, put, right, up }
+import ./notebook { Notebook }
 import ./onlooker { listed }
 import ./trick { Trick }
 
@@ -128,6 +130,25 @@ test "the list says why the folder can't be read" {
   var desk = Desk.new(book.blank)
   expect desk.press("o").contains("Couldn't read the notebook: permission was denied.")
   expect desk.press("{escape}b2").starts_with(" The Twenty-One")
+}
+
+const leads_nowhere = "a link to the notebook's folder leads nowhere."
+
+test "a link to a folder that has gone isn't an empty notebook, and nor is a folder beneath it" {
+  put([dealing])
+  file_details.make_symlink("club", "link")
+  is_beneath = each(false, true)
+  var desk = Desk.new(book.nine_cards)
+  desk.app.notebook = Notebook { folder: if is_beneath { "link/sub" } else { "link" } }
+  io.rename("club", "unplugged")
+  expect desk.press("o").contains("Couldn't read the notebook: {leads_nowhere}")
+  expect desk.press("{escape}b7awk").contains("Couldn't keep it: {leads_nowhere}")
+  expect desk.press("q").contains("isn't saved") and io.list_names(".") == ["link", "unplugged"]
+
+  io.rename("unplugged", "club")
+  screen = desk.press("{escape}o")
+  expect screen.contains("The notebook is empty.") == is_beneath
+  expect listed(screen) == if is_beneath { [] } else { ["My New Trick 8 cards, 2 moves"] }
 }
 
 test "the footer and the help have the notebook's keys" {

@@ -2,9 +2,10 @@
 //
 // It takes a whole deck through a few hundred thousand choices, then past the limit, and prints the
 // cue card. Then it prints others with standard output piped, as to a printer that works and to one
-// that doesn't. Last, it keeps a few hundred tricks in a real folder, and opens one in the next
-// run.
+// that doesn't. It keeps a few hundred tricks in a real folder, and opens one in the next run.
+// Last, it reaches that folder by links, which the limits in package.stet have to let it look at.
 import exec
+import file_details
 import io
 import net
 import settings
@@ -15,6 +16,7 @@ const right = "\x1b[C"
 const left = "\x1b[D"
 const down = "\x1b[B"
 const end = "\x1b[F"
+const escape = "\x1b"
 
 // Plays the program's output on `screen`, which is a terminal emulator, until that shows `text`.
 fn wait_for(terminal: net.Conn, edit screen: tui.Pane, text: Str) {
@@ -158,8 +160,30 @@ fn fill_the_notebook(folder: Path) {
   visit(folder, [("o", "../up"), ("{end}\r", "zzz…  Card Trick Rehearsal Table")])
 }
 
+// Leaves a link in the place of the folder at `path`, and takes the folder away for one visit.
+fn unplug(folder: Path, path: Path) {
+  reason = "a link to the notebook's folder leads nowhere."
+  io.rename(path, "{folder}/unplugged")
+  file_details.make_symlink("{folder}/stick", path)
+  visit(folder, [
+    ("o", "Couldn't read the notebook: {reason}"),
+    (escape, "q quit"),
+    ("k", "Couldn't keep it: {reason}"),
+  ])
+
+  if io.exists("{folder}/stick") {
+    panic("it made a folder in the place of the one that had gone")
+  }
+
+  io.rename("{folder}/unplugged", "{folder}/stick")
+  visit(folder, [("o", "../up"), (escape, "q quit")])
+  io.remove(path)
+  io.rename("{folder}/stick", path)
+}
+
 fn main() {
   io.with_temp_folder(folder => {
+    visit(folder, [("o", "The notebook is empty."), (escape, "q quit")])
     reach_the_limit(folder)
     print_to_a_pipe(folder)
     print_to_a_closed_pipe(folder)
@@ -167,5 +191,8 @@ fn main() {
 
     fill_the_notebook(folder)
     if io.list_names("{folder}/club") != ["tricks"] { panic("it wrote outside the notebook") }
+
+    unplug(folder, "{folder}/club/tricks")
+    unplug(folder, "{folder}/club")
   })
 }
