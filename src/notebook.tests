@@ -154,6 +154,64 @@ test "a file in the folder's place is reported, and left alone" {
   expect not club().holds(ours) and Fs.files[file] == ['x']
 }
 
+// Every name on the disk, without following links.
+fn everything() -> List<Text> { io.walk(".", _ => true).map(entry => entry.name) }
+
+test "behind any links, a notebook is only empty if its folder can be reached or made" {
+  _ = club().keep(ours)
+  io.make_folders("home")
+  file_details.make_symlink("club", "link")
+  file_details.make_symlink("link", "chain")
+  file_details.make_symlink("../club", "home/link")
+  start = each("link", "./link", "/here/link", "chain", "home/link", "home/../link")
+  (rest, has_ours) = each(
+    ("", false),
+    ("/", false),
+    ("/.", false),
+    ("/new", false),
+    ("/new/deeper/", false),
+    ("/tricks", true),
+    ("//tricks/.", true),
+    ("/../club/tricks", true),
+  )
+
+  linked = Notebook { folder: system.any_path(start + rest) }
+  io.rename("club", "unplugged")
+  before = everything()
+  why = "a link to the notebook's folder leads nowhere"
+  expect linked.contents() fails Trouble { why }
+  expect linked.keep(ours) fails Trouble { why }
+  expect linked.remove(Page { file: "ours-1.txt", trick: ours }) fails Trouble { why }
+  expect not linked.holds(ours) and everything() == before
+
+  io.rename("unplugged", "club")
+  expect linked.contents().pages.map(page => page.trick) == if has_ours { [ours] } else { [] }
+  expect linked.keep(ours) == :kept and linked.holds(ours)
+}
+
+test "a path that goes through a missing folder and back out isn't an empty notebook" {
+  _ = club().keep(ours)
+  astray = Notebook { folder: system.any_path(each("gone/../club/tricks", "club/gone/../tricks")) }
+  expect astray.contents() fails Trouble { why: "no such file or folder" }
+}
+
+test "whichever call fails, a notebook that has a trick isn't read as empty" {
+  _ = club().keep(ours)
+  Fs.failing_calls = [each(0..20)]
+  expect (club().contents() != Contents {}) catch _ { true }
+}
+
+test "nor is it if the disk says for a moment that something is missing" {
+  _ = club().keep(ours)
+  match each(0..3) {
+    0 => Disk.open.answer_next(:failed(:missing))
+    1 => FileInfo.read_names.answer_next(:failed(:missing))
+    else => Disk.read_at.answer_next(:failed(:missing))
+  }
+
+  expect (club().contents() != Contents {}) catch _ { true }
+}
+
 test "a full disk is reported, and the trick that was to be replaced stays" {
   _ = club().keep(ours)
   page = taken_by(theirs)
