@@ -15,10 +15,11 @@
 9. A kept trick comes back exactly as it was kept, until someone agrees to replace or remove it, even if the toy is stopped while it's keeping one.
 10. The toy never says that a trick is kept unless it's really in the notebook.
 11. A damaged file is never opened as a trick, written over or removed, and never stops another trick from being opened or kept.
-12. The toy reads and writes the notebook's folder, and nothing else. Editing and undo never change it.
+12. The toy reads and writes the notebook's folder, and nothing else, though it may look at what each name along that folder's path is. Editing and undo never change it.
 13. Once `f` has fitted the finale, the example on the table works.
 14. `f` changes nothing in a trick but its finale's number, and none of the example's choices.
 15. Keeping replaces a trick only if it's the notebook's one trick of that name, isn't the one being opened, and the member has agreed.
+16. The toy never calls a notebook empty when it couldn't read it.
 
 ## Other rules
 - A packet has 2 to 52 cards and starts face down. A deal has 2 to 10 piles.
@@ -47,6 +48,7 @@
 - If the one trick of that name is being opened, keeping first says `You're opening a different "NAME", so yours needs another name.`, and offers only `n` and Esc. Once the member's trick is kept, the one that they picked opens.
 - A `y` is only for the trick that was asked about. If another toy has changed that one meanwhile, keeping asks again, and removing says so and removes nothing.
 - A toy waits up to five seconds for another to finish changing the notebook, and then says that it's busy.
+- A folder that hasn't been made yet is an empty notebook. If it's a link that leads nowhere, or is beneath one, `o` and `k` say "a link to the notebook's folder leads nowhere", and nothing is made.
 - The list is alphabetical, ignoring capitals and accents. It's read when it opens, and when it comes back after a question.
 - Enter and `x` go by what the selected trick's file holds by then, and say so if the trick has gone.
 - Anything in the folder that isn't a trick that the keys could make counts as damaged, including a link, a subfolder or some other document. Names that begin with a dot are passed over. The list counts the damaged files, and names the first. A file that can't be read counts for as long as that lasts, so a trick may be kept beside it under the same name.

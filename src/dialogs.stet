@@ -18,7 +18,7 @@ import ./words
 const usual_width = cue_card.width + 6
 
 // For a sentence that the usual width would break just before its end.
-const wide_width = 78
+const wide_width = 80
 
 const move_menu: List<(Char, Text, Move)> = [
   ('p', "Pick a card", :counted(:choose, :anything)),

@@ -3,6 +3,7 @@
 import codec
 import io
 import json
+import system
 import text_search
 import ./trick { Trick }
 import ./trick_file
@@ -42,26 +43,52 @@ fn trouble(error: io.Error) -> Trouble {
   }
 }
 
-fn Notebook.path(self) -> Path {
-  @folder else fail Trouble { why: "no folder was named, and you have no home folder" }
+data Place { path: Path, is_yet_to_be_made: Bool }
+
+// The system says "missing" both of a folder that was never made and of one behind a link that
+// leads nowhere. So this goes back along the path, to the first name that's there.
+fn Notebook.place(self) -> Place {
+  // It looks above the notebook's folder, so it mustn't open, list or change anything.
+  claim never uses files except [io.stat, io.stat_no_follow]
+
+  path = @folder else fail Trouble { why: "no folder was named, and you have no home folder" }
+  names = path.display().split('/').map(name => copy name)
+  var present = names.size
+  while present > 0 and not is_there(system.any_path(names[..present].join("/"))) { present -= 1 }
+
+  // No folder is made just to be left again by "..".
+  Place { path, is_yet_to_be_made: present < names.size and not names[present..].has("..") }
+}
+
+// Fails for a link that leads nowhere.
+fn is_there(path: Path) -> Bool {
+  {
+    found = io.stat_no_follow(path) else return false
+    if found.kind is :link and io.stat(path) is none {
+      fail Trouble { why: "a link to the notebook's folder leads nowhere" }
+    }
+  } catch io.Error(error) {
+    fail trouble(error)
+  }
+
+  true
 }
 
 pub fn Notebook.contents(self) -> Contents {
-  path = @path()
-  contents_of(io.Folder.open_to_read(path)) catch error {
-    if error.reason is :missing { Contents {} } else { fail trouble(error) }
-  }
+  place = @place()
+  if place.is_yet_to_be_made { return Contents {} }
+  contents_of(io.Folder.open_to_read(place.path)) catch error { fail trouble(error) }
 }
 
 // The page as it is now, or none if its file can no longer be opened as a trick of that name.
 pub fn Notebook.reread(self, page: Page) -> Page? {
-  trick = try (trick_in(io.Folder.open_to_read(@path()), page.file) catch _ { none })
+  trick = try (trick_in(io.Folder.open_to_read(@place().path), page.file) catch _ { none })
   if trick.name == page.trick.name { Page { ..page, trick } } else { none }
 }
 
 // Whether this very trick is safely there. It's false if that can't be told.
 pub fn Notebook.holds(self, trick: Trick) -> Bool {
-  folder = io.Folder.open_to_read(@path()) catch _ { return false }
+  folder = io.Folder.open_to_read(@place().path) catch _ { return false }
   is_safe_in(folder, contents_of(folder).pages, trick) catch _ { false }
 }
 
@@ -80,7 +107,8 @@ fn contents_of(folder: io.Folder) -> Contents {
     if file.starts_with(".") { continue }
 
     found = trick_in(folder, file) catch error {
-      if error.reason is :missing { continue }  // Another toy has just removed it.
+      // Another toy may just have removed it, but a failing disk can say that too.
+      if error.reason is :missing and not folder.list_names().has(file) { continue }
       none
     }
 
@@ -109,7 +137,7 @@ fn trick_in(folder: io.Folder, file: Str) -> Trick? {
 pub fn Notebook.keep(self, trick: Trick, agreed: Page? = none, opening: Page? = none) -> Outcome {
   require trick_file.is_allowed(trick)
 
-  path = @path()
+  path = @place().path
   keep_in(io.Folder.open_or_create(path), trick, agreed, opening) catch error {
     fail trouble(error)
   }
@@ -187,7 +215,7 @@ fn free_name(folder: io.Folder, trick: Trick) -> Text {
 
 // Removes the page, unless it's no longer just as it was. Returns whether it did.
 pub fn Notebook.remove(self, page: Page) -> Bool {
-  path = @path()
+  path = @place().path
   remove_from(io.Folder.open_to_edit(path), page) catch error { fail trouble(error) }
 }
 

@@ -108,7 +108,7 @@ fn damage(files: [Text]) {
 }
 
 fn explain_no_notebook(edit state: App, why: Str) {
-  closable(edit state, "The notebook", (edit app) => {
+  closable(edit state, "The notebook", wide_width, (edit app) => {
     ui.text("Couldn't read the notebook: {why}.")
     if app.notebook.folder is some(folder) { ui.text("Its folder is {folder.display()}") }
     ui.separator()
