@@ -2,6 +2,7 @@
 
 ## Open questions
 - Should replacing a trick give its file a new name? The ticket says that existing files keep their names, so it doesn't. But if a member shares a file, and either of them then replaces its trick, two notebooks have different tricks under one file name. README.md warns of that.
+- Should a read-only file always be replaceable? The ticket leaves the toy as it is, and says that marking a file read-only doesn't protect it. `x` does always remove one. But unless the toy runs as root, `k` `y` says "Couldn't keep it: permission was denied."
 
 ## Rules that must always hold
 1. No move loses or duplicates a card.
@@ -39,7 +40,7 @@
 - After fitting, the footer says "Fitted. The trick now works every time." if the trick is certain, "Fitted, but other choices spoil it." if it can be spoiled, and "Fitted, but there are too many other choices to check." if it's unchecked.
 - For the odd one out, `f` always says "This finale has no number to fit." Otherwise, if a move can't be played, or the finale needs a chosen card and there's none, it says "There's no ending to fit yet." Both stop any play, and leave the trick, the step, the example and undo alone.
 - The cue card is printed on standard output, as the program ends. Its screen warns if the trick is the only copy, and takes `k`, which comes back to that screen. Only Enter prints there, and `p` does nothing. If the trick has left the notebook since the screen opened, the first Enter only brings up the warning.
-- Before the only copy of a trick goes, by quitting or for one from the book or the notebook, `k` keeps it and goes ahead, `p` prints its cue card and quits, `y` goes ahead, and Esc goes back to the table, with its step and example. So does a `k` that ends without keeping it. If the notebook can't be read, the toy asks. Only the trick on the table is asked about, and not those that undo would bring back. Ctrl-C quits without asking.
+- Before the only copy of a trick goes, by quitting or for one from the book or the notebook, `k` keeps it and goes ahead, `p` prints its cue card and quits, `y` goes ahead, and Esc goes back to the table, with its step and example. So does a `k` that ends without keeping it. If the notebook can't be read, the toy asks. Only the trick on the table is asked about, and not those that undo would bring back. Ctrl-C and closing the window quit without asking.
 - A cue card carries its verdict, and a spoiling example if one is known. For a trick that can be spoiled, that's the checker's, whatever the example on the table is.
 - A cue card that can't be printed, as on a full disk, is shown on standard error, and the program exits with 1.
 - `k` keeps the name, size, moves and finale, whatever the name or verdict, and leaves the step, the example and undo alone. The folder is made then, if it's missing. A trick that's there already isn't kept twice.

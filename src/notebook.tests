@@ -250,6 +250,21 @@ test "a page is removed only if it's still as it was" {
   expect not club().remove(page) and club().contents().damaged == [page.file]
 }
 
+test "marking a file read-only doesn't protect it" {
+  is_root = each(false, true)
+  (Fs.user, Fs.ignores_modes) = (if is_root { 0 } else { 1000 }, is_root)
+  _ = club().keep(ours)
+  page = taken_by(theirs)
+  file_details.chmod("club/tricks/{page.file}", 0o444)
+  if is_root {
+    expect club().keep(theirs, page) == :kept and tricks() == [theirs]
+  } else {
+    expect club().keep(theirs, page) fails Trouble { why: "permission was denied" }
+  }
+
+  expect club().remove(club().contents().pages[0]) and tricks().is_empty()
+}
+
 // meetings.tests races whole toys, but its runs are too long to try many orders.
 test "of three who replace one page at once, just one does" {
   _ = club().keep(ours)
