@@ -4,9 +4,11 @@ import io
 import system { FakeDisk, FakeLog }
 import extra/term_ui as ui
 import ./book
-import ./desk { Desk, club, copy_in, dealing, down, end, escape, home, kept, put, right, up }
+import ./desk {
+  Desk, club, copy_in, dealing, delete, down, end, escape, home, kept, put, right, up,
+}
 import ./notebook { Notebook }
-import ./onlooker { listed }
+import ./onlooker { listed, reply_on }
 import ./trick { Trick }
 
 with Fs, Disk, FileInfo, FileControl = FakeDisk.new(), Log = FakeLog.new()
@@ -132,6 +134,14 @@ test "the list says why the folder can't be read" {
   expect desk.press("{escape}b2").starts_with(" The Twenty-One")
 }
 
+test "if a file is in the way of the notebook, the list says so and names the folder" {
+  Fs.files["club"] = ['x']
+  var desk = Desk.new(book.nine_cards)
+  rows = desk.press("o").lines()
+  reason = rows.find_where(row => row.contains("a file is in the way")) else panic("it didn't say")
+  expect rows[reason + 1].contains("Its folder is club ")
+}
+
 const leads_nowhere = "a link to the notebook's folder leads nowhere."
 
 test "a link to a folder that has gone isn't an empty notebook, and nor is a folder beneath it" {
@@ -172,6 +182,20 @@ test "x asks by name, y removes and Esc doesn't, and either goes back to the lis
   expect kept() == [almost, book.blank] and desk.selected().contains("My New Trick")
   expect desk.press("xyxy").contains("The notebook is empty.") and Fs.files.is_empty()
   expect desk.press(escape) == table and desk.press("u").contains("nothing to undo")
+}
+
+test "a long name is cut short in a reply, and whole in the question that Delete asks" {
+  var desk = Desk.new(book.nine_cards)
+  shortened = "\"{"z".repeat(71)}…\""
+  expect reply_on(desk.press("n{"z".repeat(100)}\rk")) == "Kept {shortened}."
+
+  (_, question) = desk.press("o{delete}").cut_text("╭ Remove the kept trick? ─")
+  expect question?.count("z") == 100
+
+  // The reply is wider than the list, so it wraps.
+  (_, some(list)) = desk.press("y").cut_text("╭ The notebook ─") else panic("there's no list")
+  expect list.contains("Removed") and list.contains("\"zzz") and list.contains("z…\".")
+  expect list.count("z") == 71 and list.contains("The notebook is empty.")
 }
 
 test "the book asks about a trick that has been removed, and k puts it back" {

@@ -16,6 +16,7 @@ pub const left = "\x1b[D"
 pub const escape = "\x1b"
 pub const home = "\x1b[H"
 pub const end = "\x1b[F"
+pub const delete = "\x1b[3~"
 
 // What `b7au` and `b7aw` make. They have the same name, and as many cards and moves.
 pub const dealing = Trick { ..book.blank, moves: [:down_under] + book.blank.moves }

@@ -4,6 +4,7 @@ import ./book
 import ./deal { Deal }
 import ./desk { Desk, down, end, escape, home, kept, left, right }
 import ./model
+import ./onlooker { reply_on }
 import ./samples { Sample }
 import ./trick { Trick }
 
@@ -14,8 +15,6 @@ const others_spoil = "Fitted, but other choices spoil it."
 const too_many = "Fitted, but there are too many other choices to check."
 const no_number = "This finale has no number to fit."
 const no_ending = "There's no ending to fit yet."
-
-fn reply_on(screen: Str) -> Text { screen.lines()[22].trim() }
 
 // The keys that change the packet's size, while the start is selected.
 fn resize(from: Int, to: Int) -> Text {

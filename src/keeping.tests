@@ -48,6 +48,17 @@ test "n gives my trick another name and tries again, keeping the example" {
   expect kept() == [other, theirs, Trick { ..ours, name: "yank" }]
 }
 
+test "the box for a name offers to keep the trick only if keeping led to it" {
+  var desk = Desk.new(book.nine_cards)
+  naming = desk.press("n")
+  expect naming.contains("╭ Name the trick ─") and naming.contains("Enter done  Esc never mind")
+  expect desk.press("Mine\r").starts_with(" Mine ") and kept().is_empty()
+
+  keeping = desk.press("kawkn")
+  expect keeping.contains("╭ Name the trick ─")
+  expect keeping.contains("Enter keep it  Esc keep nothing")
+}
+
 test "y asks again if the other trick has changed since the question" {
   put([theirs])
   var first = Desk.new(ours), second = Desk.new(Trick { ..ours, size: 10 })
@@ -87,6 +98,14 @@ test "nothing is asked about a trick that's in the notebook just as it stands" {
   var desk = Desk.new(ours)
   expect desk.press("k{edits}{keys}").contains("isn't saved") == asks
   expect has_departed(desk, keys) != asks
+}
+
+test "the question says whether the trick would go by quitting, or for another" {
+  var desk = Desk.new(book.nine_cards)
+  quitting = desk.press("awq")
+  expect quitting.contains("╭ Quit? ─") and quitting.contains("y just quit")
+  opening = desk.press("{escape}b2")
+  expect opening.contains("╭ Replace your trick? ─") and opening.contains("y just open")
 }
 
 test "k at the question keeps the trick, and then goes ahead" {

@@ -91,6 +91,9 @@ pub fn moves_on(frame: Frame) -> List<Text> {
   panel(frame, "Moves").filter(row => not row.is_empty())
 }
 
+// The footer's first row, on a screen of 24 rows.
+pub fn reply_on(screen: Str) -> Text { screen.lines()[22].trim() }
+
 // The rows of the notebook's list, without the table that's behind it.
 pub fn listed(screen: Str) -> List<Text> {
   screen.lines().filter_map(line => {

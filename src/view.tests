@@ -5,10 +5,10 @@ import ./cards
 import ./checker
 import ./cue_card
 import ./deal { Deal }
-import ./desk { Desk, club, down, end, escape, kept, left, put, right, up }
+import ./desk { Desk, club, delete, down, end, escape, kept, left, put, right, up }
 import ./model { Held }
 import ./move { Limits, Move }
-import ./onlooker
+import ./onlooker { reply_on }
 import ./performer
 import ./samples { Sample }
 import ./trick { Trick }
@@ -127,6 +127,16 @@ test "Space plays, pauses and plays on" {
   expect desk.wait(9).contains("Ta-da!")
 }
 
+test "Space at the finale plays from the start" {
+  var desk = Desk.new(book.nine_cards)
+  screen = desk.press("{end} ")
+  expect screen.contains("at the start") and reply_on(screen).starts_with("Playing…")
+  desk.session.advance(1999ms)
+  expect desk.press("") == screen
+  desk.session.advance(1ms)
+  expect desk.press("").contains("after move 1")
+}
+
 test "random spectators differ, and none spoils a certain trick" {
   var desk = Desk.new(book.baby_hummer), examples = Set<List<Int>>()
   for _ in 0..20 {
@@ -166,6 +176,24 @@ test "moves are removed and reordered, and undo brings back each verdict" {
   expect desk.press(down + "x").contains("CAN BE SPOILED")
   expect desk.press("u").contains("CERTAIN") and desk.press("u").contains("UNFINISHED")
   expect desk.press("u").contains("after move 1") and desk.app.rehearsal.trick == book.twenty_one
+}
+
+test "Delete removes a move, as x does" {
+  var desk = Desk.new(book.nine_cards)
+  screen = desk.press(down.repeat(2) + delete)
+  expect not screen.contains("They cut") and screen.contains("CERTAIN  It works in all 9 ways")
+  expect desk.press("u").contains("CERTAIN  It works in all 72 ways")
+}
+
+test "the start and the finale can't be removed or moved, and trying leaves nothing to undo" {
+  var desk = Desk.new(book.nine_cards)
+  _ = desk.press(each("", end))
+  expect reply_on(desk.press("x")) == "Only a move can be removed."
+  for key in ["[", "]"] {
+    expect reply_on(desk.press(key)) == "Only a move can change places."
+  }
+
+  expect reply_on(desk.press("u")) == "There's nothing to undo."
 }
 
 test "a move with no settings is added at once" {
@@ -280,6 +308,13 @@ test "the table's keys aren't offered under a dialog" {
 test "the help fits on the screen" {
   screen = screen_after(book.blank, "?")
   expect screen.contains("Step through the trick") and screen.contains("back to the table")
+}
+
+test "Enter or a second ? closes the help, and does no more" {
+  var desk = Desk.new(book.nine_cards)
+  before = desk.press("")
+  expect desk.press("?").contains("Step through the trick")
+  expect desk.press(each("\r", "?")) == before and desk.app.dialog is :closed
 }
 
 test "no keys break the table, on a screen of any size" (choices: List<u8>, columns: u8, rows: u8) {
