@@ -1,6 +1,7 @@
 import ./book
 import ./deal { Deal }
 import ./move { Move }
+import ./samples { ten_pile_deal }
 
 fn places_after(trick: Trick, moves: Size) -> List<Int> {
   places = check(trick).places[moves]
@@ -35,8 +36,7 @@ test "the limit is exact, and a trick past it is unchecked even though it works"
 }
 
 test "ten piles in any order are too many" {
-  shuffle: Move = :deal(Deal { piles: 10, gather: :any_order })
-  expect check(Trick { ..book.hummers_ten, moves: [shuffle], finale: :face_up(0) }).verdict
+  expect check(Trick { ..book.hummers_ten, moves: [ten_pile_deal], finale: :face_up(0) }).verdict
     is :unchecked
 }
 

@@ -2,7 +2,7 @@ import ./book
 import ./deal { Deal }
 import ./model { Held }
 import ./performer
-import ./samples { Sample }
+import ./samples { Sample, ten_pile_deal }
 import ./move
 import ./checker
 
@@ -37,11 +37,7 @@ test "a trick that can be spoiled says how" {
 }
 
 test "an unchecked trick says so, and long lines wrap" {
-  trick = Trick {
-    ..book.hummers_ten,
-    name: "Very ".repeat(20),
-    moves: [:deal(Deal { piles: 10, gather: :any_order })],
-  }
+  trick = Trick { ..book.hummers_ten, name: "Very ".repeat(20), moves: [ten_pile_deal] }
 
   card = card_of(trick)
   expect card.contains("UNCHECKED") and not card.contains("CERTAIN")

@@ -1,11 +1,10 @@
 // Fitting the finale to the example, as a member does it from the keys.
 import system { FakeDisk, FakeLog }
 import ./book
-import ./deal { Deal }
 import ./desk { Desk, down, end, escape, home, kept, left, right }
 import ./model
 import ./onlooker { reply_on }
-import ./samples { Sample }
+import ./samples { Sample, ten_piles }
 import ./trick { Trick }
 
 with Fs, Disk, FileInfo, FileControl = FakeDisk.new(), Log = FakeLog.new()
@@ -98,12 +97,7 @@ test "there's no ending to fit if a move can't be played" {
 }
 
 test "f doesn't say that an unchecked trick works every time, though s has no spoiler" {
-  var desk = Desk.new(Trick {
-    ..book.blank,
-    size: 10,
-    moves: [:counted(:choose, :anything), :deal(Deal { piles: 10, gather: :any_order })],
-  })
-
+  var desk = Desk.new(ten_piles)
   screen = desk.press("f")
   expect screen.contains("Ta-da! Their card is 6th") and screen.contains("UNCHECKED")
   expect reply_on(screen) == too_many and desk.press("s").contains("no spoiler to show")

@@ -10,7 +10,7 @@ import ./model { Held }
 import ./move { Limits, Move }
 import ./onlooker { reply_on }
 import ./performer
-import ./samples { Sample }
+import ./samples { Sample, ten_pile_deal, ten_piles }
 import ./trick { Trick }
 import ./trick_file
 import ./words
@@ -84,7 +84,7 @@ test "the finale is shown, and the verdict" {
 }
 
 test "past too many choices, the example goes on but no places are marked" {
-  moves: List<Move> = [:counted(:choose, :anything), :deal(Deal { piles: 10, gather: :any_order })]
+  moves: List<Move> = [:counted(:choose, :anything), ten_pile_deal]
   screen = screen_after(Trick { ..book.twenty_one, moves }, down.repeat(2))
   expect screen.contains("UNCHECKED") and screen.contains("too many choices to say where")
   expect screen.contains("★") and not screen.contains("▲")
@@ -674,11 +674,10 @@ test "a move is changed where it stands, and the others are left alone" {
 }
 
 test "only a certain trick is called unspoilable, and only its verdict is green" {
-  too_many: Move = :deal(Deal { piles: 10, gather: :any_order })
   (trick, word, color) = each(
     (book.nine_cards, " CERTAIN ", tui.Color.green),
     (book.nearly, " CAN BE SPOILED ", tui.Color.red),
-    (Trick { ..book.hummers_ten, moves: [too_many] }, " UNCHECKED ", tui.Color.yellow),
+    (Trick { ..book.hummers_ten, moves: [ten_pile_deal] }, " UNCHECKED ", tui.Color.yellow),
     (Trick { ..book.blank, moves: [] }, " UNFINISHED ", tui.Color.yellow),
   )
 
@@ -724,12 +723,6 @@ test "a random spectator may make any choice, at each move" {
   }
 
   expect examples.size == 3 * 2
-}
-
-const ten_piles = Trick {
-  ..book.blank,
-  size: 10,
-  moves: [:counted(:choose, :anything), :deal(Deal { piles: 10, gather: :any_order })],
 }
 
 // The cue card's words, with its wrapped lines joined up.

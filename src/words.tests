@@ -3,6 +3,7 @@ import ./model
 import ./move { Limits }
 import ./packet { Packet }
 import ./performer
+import ./samples { ten_pile_deal }
 
 fn explained(trick: Trick) -> Text { explanation(Rehearsal.new(trick)) }
 
@@ -114,8 +115,7 @@ test "an outcome is true of the cards, however five of them lie" {
 }
 
 test "a verdict promises no more than was checked" {
-  shuffle: Move = :deal(Deal { piles: 10, gather: :any_order })
-  expect explained(Trick { name: "", size: 10, moves: [shuffle], finale: :face_up(0) })
+  expect explained(Trick { name: "", size: 10, moves: [ten_pile_deal], finale: :face_up(0) })
     == "There are too many choices to follow. It may or may not work."
 
   fixed = Trick { name: "", size: 3, moves: [:down_under], finale: :face_up(0) }
