@@ -45,7 +45,7 @@ test "the list gives each trick's name and numbers, and starts from the first" {
 
 test "a long list scrolls, and leaves room for the damaged files and the keys" {
   put(List.filled_by(30, index => Trick { ..almost, name: "Trick {index.zero_pad(2)}" }))
-  for file in ["w".repeat(255), "x"] { Fs.files["club/{file}"] = [] }
+  for file in ["w".repeat(255), "x"] { Fs.files["club/tricks/{file}"] = [] }
   var desk = Desk.new(book.blank)
   _ = desk.press("o")
   for index in 0..30 {
@@ -112,7 +112,7 @@ test "a trick that's damaged after it was listed isn't opened" {
   (before, after) = each(("o", "\r"), ("o\r", "y"))
   var desk = Desk.new(mine)
   _ = desk.press(before)
-  Fs.files["club/almost-1.txt"].truncate(50)
+  Fs.files["club/tricks/almost-1.txt"].truncate(50)
   screen = desk.press(after)
   expect screen.contains("\"almost\" is no longer in the notebook.")
   expect screen.contains("1 damaged file") and screen.contains("almost-1.txt")
@@ -120,7 +120,7 @@ test "a trick that's damaged after it was listed isn't opened" {
 }
 
 test "a notebook that has only damaged files isn't called empty" {
-  Fs.files["club/torn"] = ['{']
+  Fs.files["club/tricks/torn"] = ['{']
   var desk = Desk.new(book.blank)
   screen = desk.press("o")
   expect screen.contains("torn") and screen.contains("press k") and not screen.contains("empty")
@@ -128,7 +128,7 @@ test "a notebook that has only damaged files isn't called empty" {
 
 test "the list says why the folder can't be read" {
   put([almost])
-  Fs.denied = ["club"]
+  Fs.denied = ["club/tricks"]
   var desk = Desk.new(book.blank)
   expect desk.press("o").contains("Couldn't read the notebook: permission was denied.")
   expect desk.press("{escape}b2").starts_with(" The Twenty-One")
@@ -137,6 +137,7 @@ test "the list says why the folder can't be read" {
 test "if a file is in the way of the notebook, the list says so and names the folder" {
   Fs.files["club"] = ['x']
   var desk = Desk.new(book.nine_cards)
+  desk.app.notebook = Notebook { folder: "club" }
   rows = desk.press("o").lines()
   reason = rows.find_where(row => row.contains("a file is in the way")) else panic("it didn't say")
   expect rows[reason + 1].contains("Its folder is club ")
@@ -146,7 +147,7 @@ const leads_nowhere = "a link to the notebook's folder leads nowhere."
 
 test "a link to a folder that has gone isn't an empty notebook, and nor is a folder beneath it" {
   put([dealing])
-  file_details.make_symlink("club", "link")
+  file_details.make_symlink("club/tricks", "link")
   is_beneath = each(false, true)
   var desk = Desk.new(book.nine_cards)
   desk.app.notebook = Notebook { folder: if is_beneath { "link/sub" } else { "link" } }
@@ -217,7 +218,7 @@ test "x asks about the trick as it is now, and y removes no other" {
 
 test "the list says why a trick couldn't be removed" {
   put([almost])
-  _lock = io.lock("club/")
+  _lock = io.lock("club/tricks/")
   var desk = Desk.new(book.blank)
   screen = desk.press("oxy")
   expect screen.contains("Couldn't remove it: the notebook is busy") and kept() == [almost]

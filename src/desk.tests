@@ -22,8 +22,13 @@ pub const delete = "\x1b[3~"
 pub const dealing = Trick { ..book.blank, moves: [:down_under] + book.blank.moves }
 pub const turning = Trick { ..book.blank, moves: [:turn_packet] + book.blank.moves }
 
-// Every desk has this notebook, on the test's own disk.
-pub fn club() -> Notebook { Notebook { folder: "club" } }
+// Two more of one name, which a question tells apart by their cards.
+pub const ours = Trick { ..book.blank, name: "Ours" }
+pub const theirs = Trick { ..ours, size: 9 }
+
+// Every desk has this notebook, on the test's own disk. It's two folders down, so that a test can
+// put something in the way of either.
+pub fn club() -> Notebook { Notebook { folder: "club/tricks" } }
 
 pub fn kept() -> List<Trick> { club().contents().pages.map(page => page.trick) }
 
@@ -33,8 +38,8 @@ pub fn put(tricks: [Trick]) {
 
 // Puts a file in the notebook by hand, as when it comes from another member's.
 pub fn copy_in(file: Str, trick: Trick) {
-  io.make_folders("club")
-  io.save("club/{file}", trick_file.encode(trick))
+  io.make_folders("club/tricks")
+  io.save("club/tricks/{file}", trick_file.encode(trick))
 }
 
 pub data Desk { app: App, session: ui.Session }

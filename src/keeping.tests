@@ -1,13 +1,10 @@
 // The notebook, as a member uses it from the keys.
 import system { FakeDisk, FakeLog }
 import ./book
-import ./desk { Desk, club, down, end, escape, kept, put, right }
+import ./desk { Desk, down, end, escape, kept, ours, put, right, theirs }
 import ./trick { Trick }
 
 with Fs, Disk, FileInfo, FileControl = FakeDisk.new(), Log = FakeLog.new()
-
-const ours = Trick { ..book.blank, name: "Ours" }
-const theirs = Trick { ..ours, size: 9 }
 
 const asks_to_replace = "Replace the kept trick?"
 
@@ -150,7 +147,7 @@ test "two toys go by what's in the notebook at that moment" {
 test "q asks if the kept copy has been damaged, or can't be read" {
   var desk = Desk.new(ours)
   _ = desk.press("k")
-  if each(false, true) { Fs.files[Fs.files.keys()[0]] = ['{'] } else { Fs.denied = ["club"] }
+  if each(false, true) { Fs.files[Fs.files.keys()[0]] = ['{'] } else { Fs.denied = ["club/tricks"] }
   expect desk.press("q").contains("isn't saved")
 }
 

@@ -162,7 +162,7 @@ test "however k is reached and answered, just a sole namesake that isn't being o
     for page in before {
       is_sole_namesake = before.filter(found => found.trick.name == mine.name) == [page]
       goes = answer is :yes and is_sole_namesake and picked != page
-      expect decode(io.read("club/{page.file}")) == if goes { mine } else { page.trick }
+      expect decode(io.read("club/tricks/{page.file}")) == if goes { mine } else { page.trick }
     }
   }
 
@@ -176,8 +176,8 @@ test "a namesake's file can be copied in from another notebook under its own nam
   friends.app.notebook = Notebook { folder: "friend" }
   _ = mine.press("b7auk")
   _ = friends.press("b7awk")
-  (file, shared_file) = (io.list_names("club")[0], io.list_names("friend")[0])
-  io.copy_file("friend/{shared_file}", "club/{shared_file}")
+  (file, shared_file) = (io.list_names("club/tricks")[0], io.list_names("friend")[0])
+  io.copy_file("friend/{shared_file}", "club/tricks/{shared_file}")
   expect kept().size == 2 and kept().has(dealing) and kept().has(turning)
   expect file.starts_with("my-new-trick") and shared_file.starts_with("my-new-trick")
 

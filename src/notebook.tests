@@ -3,17 +3,11 @@ import sim
 import system { FakeDisk, FakeLog }
 import tasks
 import ./book
+import ./desk { club, copy_in, kept, ours, theirs }
 
 with Fs, Disk, FileInfo, FileControl = FakeDisk.new(), Log = FakeLog.new()
 
-const ours = Trick { ..book.blank, name: "Ours" }
-const theirs = Trick { ..ours, size: 9 }
-
-fn club() -> Notebook { Notebook { folder: "club/tricks" } }
-
-fn tricks() -> List<Trick> { club().contents().pages.map(page => page.trick) }
-
-fn names() -> List<Text> { tricks().map(trick => trick.name) }
+fn names() -> List<Text> { kept().map(trick => trick.name) }
 
 fn taken_by(trick: Trick, agreed: Page? = none) -> Page {
   :name_is_taken(page) = club().keep(trick, agreed) else panic("it didn't ask")
@@ -23,7 +17,7 @@ fn taken_by(trick: Trick, agreed: Page? = none) -> Page {
 test "the folder is made when a trick is first kept, and a trick is only kept once" {
   expect club().contents() == Contents {} and not io.exists("club")
   expect club().keep(ours) == :kept and club().keep(ours) == :kept
-  expect tricks() == [ours] and Fs.files.size == 1
+  expect kept() == [ours] and Fs.files.size == 1
   expect Fs.files.keys()[0].starts_with("club/tricks/ours-")
 }
 
@@ -48,7 +42,7 @@ test "no name gives a file that's hidden, long or somewhere else" (name: Text) {
 }
 
 test "names that differ only in capitals are listed in the order that they were kept" {
-  Fs.files["club/tricks/ours-1.txt"] = copy trick_file.encode(ours).bytes
+  copy_in("ours-1.txt", ours)
   later: List<Text> = ["ours", "OURS", "oUrs", "ourS", "OUrs"]
   for name in later { _ = club().keep(Trick { ..ours, name }) }
   expect names() == [ours.name] + later
@@ -74,13 +68,13 @@ test "names that differ at all are kept apart, even on a disk that ignores capit
 test "a different trick with the same name is replaced only by agreement" {
   _ = club().keep(ours)
   page = taken_by(theirs)
-  expect page.trick == ours and tricks() == [ours]
-  expect club().keep(theirs, page) == :kept and tricks() == [theirs]
+  expect page.trick == ours and kept() == [ours]
+  expect club().keep(theirs, page) == :kept and kept() == [theirs]
 }
 
 test "a file from before names had a random end still opens, and keeps its name" {
-  Fs.files["club/tricks/ours-1.txt"] = copy trick_file.encode(ours).bytes
-  expect tricks() == [ours] and club().keep(theirs, taken_by(theirs)) == :kept
+  copy_in("ours-1.txt", ours)
+  expect kept() == [ours] and club().keep(theirs, taken_by(theirs)) == :kept
   expect club().contents() == Contents { pages: [Page { file: "ours-1.txt", trick: theirs }] }
 }
 
@@ -89,10 +83,10 @@ test "agreeing to replace one trick isn't agreeing to replace what has taken its
   third = Trick { ..ours, size: 10 }
   page = taken_by(third)
   _ = club().keep(theirs, page)
-  expect taken_by(third, page).trick == theirs and tricks() == [theirs]
+  expect taken_by(third, page).trick == theirs and kept() == [theirs]
 
   io.save("club/tricks/{page.file}", "\{")
-  expect club().keep(third, page) == :kept and tricks() == [third]
+  expect club().keep(third, page) == :kept and kept() == [third]
   expect io.read_text("club/tricks/{page.file}") == "\{"
 }
 
@@ -103,11 +97,11 @@ test "a file that's copied in is a page too, and neither of two namesakes is rep
     "club/tricks/x",
     each("", "\u{feff}", "\r\n", " ".repeat(20).bytes) + trick_file.encode(theirs),
   )
-  expect club().keep(theirs) == :kept and tricks() == [ours, theirs]
+  expect club().keep(theirs) == :kept and kept() == [ours, theirs]
 
   third = Trick { ..ours, size: 10 }
   expect club().keep(third, page) == :needs_another_name(:namesakes(2))
-  expect tricks() == [ours, theirs]
+  expect kept() == [ours, theirs]
 }
 
 type Damage = cut_short | emptied | not_text | unreadable | made_a_folder | made_a_link
@@ -134,8 +128,8 @@ test "a damaged file is named, is left alone, and gets in no trick's way" {
   }
 
   before = copy Fs.files
-  expect club().contents().damaged == [damaged] and tricks() == [book.nearly]
-  expect club().keep(theirs) == :kept and tricks() == [book.nearly, theirs]
+  expect club().contents().damaged == [damaged] and kept() == [book.nearly]
+  expect club().keep(theirs) == :kept and kept() == [book.nearly, theirs]
   expect club().contents().damaged == [damaged]
   for file, contents in before { expect Fs.files[file] == contents }
 }
@@ -224,7 +218,7 @@ test "a toy that's stuck with the notebook doesn't freeze the others for good" {
   _ = club().keep(ours)
   _lock = io.lock("club/tricks/")
   expect club().keep(book.blank) fails Trouble { why: "the notebook is busy, so try again" }
-  expect tricks() == [ours]
+  expect kept() == [ours]
 }
 
 test "a trick that was called kept outlasts a power cut, even after a try that failed" {
@@ -233,7 +227,7 @@ test "a trick that was called kept outlasts a power cut, even after a try that f
   Fs.failing_changes = []
   if each(false, true) or not club().holds(ours) { expect club().keep(ours) == :kept }
   Disk.restart(each(0..10))
-  expect tricks() == [ours]
+  expect kept() == [ours]
 }
 
 test "a page is removed only if it's still as it was" {
@@ -241,10 +235,10 @@ test "a page is removed only if it's still as it was" {
   _ = club().keep(ours)
   stale = taken_by(theirs)
   _ = club().keep(theirs, stale)
-  expect not club().remove(stale) and tricks() == [book.nearly, theirs]
+  expect not club().remove(stale) and kept() == [book.nearly, theirs]
 
   page = taken_by(ours)
-  expect club().remove(page) and not club().remove(page) and tricks() == [book.nearly]
+  expect club().remove(page) and not club().remove(page) and kept() == [book.nearly]
 
   io.save("club/tricks/{page.file}", "\{")
   expect not club().remove(page) and club().contents().damaged == [page.file]
@@ -257,12 +251,12 @@ test "marking a file read-only doesn't protect it" {
   page = taken_by(theirs)
   file_details.chmod("club/tricks/{page.file}", 0o444)
   if is_root {
-    expect club().keep(theirs, page) == :kept and tricks() == [theirs]
+    expect club().keep(theirs, page) == :kept and kept() == [theirs]
   } else {
     expect club().keep(theirs, page) fails Trouble { why: "permission was denied" }
   }
 
-  expect club().remove(club().contents().pages[0]) and tricks().is_empty()
+  expect club().remove(club().contents().pages[0]) and kept().is_empty()
 }
 
 // meetings.tests races whole toys, but its runs are too long to try many orders.
@@ -276,7 +270,7 @@ test "of three who replace one page at once, just one does" {
 
   winner = outcomes.find(:kept) else panic("none kept it")
   expect outcomes.count(outcome => outcome is :kept) == 1
-  expect tricks() == [Trick { ..ours, size: 9 + winner }]
+  expect kept() == [Trick { ..ours, size: 9 + winner }]
 }
 
 // Members often start from the same trick, and a file keeps its name when its trick is replaced.
@@ -295,5 +289,5 @@ test "pooling notebooks' files loses no trick, however alike they began" {
     io.copy_file("member-{size}/{file}", "club/tricks/{file.lower_ascii()}")
   }
 
-  expect tricks().size == pooled.size and tricks().sorted_by(trick => trick.size) == pooled
+  expect kept().size == pooled.size and kept().sorted_by(trick => trick.size) == pooled
 }
