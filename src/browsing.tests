@@ -162,15 +162,6 @@ test "a link to a folder that has gone isn't an empty notebook, and nor is a fol
   expect listed(screen) == if is_beneath { [] } else { ["My New Trick 8 cards, 2 moves"] }
 }
 
-test "the footer and the help have the notebook's keys" {
-  var desk = Desk.new(book.blank)
-  footer = desk.press("").lines()[22..].join("\n")
-  expect footer.contains("k keep  o notebook") and footer.contains("Enter change\n")
-  expect footer.ends_with("q quit")
-  help = desk.press("?")
-  expect help.contains("k      Keep the trick") and help.contains("o      Open a trick from the no")
-}
-
 test "x asks by name, y removes and Esc doesn't, and either goes back to the list" {
   put([almost, hummer, book.blank])
   var desk = Desk.new(hummer)

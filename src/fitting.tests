@@ -117,17 +117,6 @@ test "f fits nothing from under a dialog" {
   expect desk.app.rehearsal.trick == book.blank and desk.app.rehearsal.step == 0
 }
 
-test "the footer and the help show f, and both fit in 80 by 24" {
-  var desk = Desk.new(book.blank)
-  rows = desk.press("").lines()
-  expect rows[22].starts_with("↑↓ step") and rows[22].ends_with("Enter change")
-  expect rows[23].starts_with("f fit") and rows[23].ends_with("q quit")
-
-  help = desk.press("?").lines()
-  expect help.any(row => row.contains("f      Fit the finale's number to how the example ends"))
-  expect help[1].contains("Step through the trick") and help[22].contains("Esc back to the table")
-}
-
 // Presses f at that step, with a random spectator's choices on the table.
 fn expect_to_fit_as_the_model_does(trick: Trick, step: Size) {
   var desk = Desk.new(trick)

@@ -300,14 +300,42 @@ test "whatever is pressed, one's own trick only goes if it's kept, or by a key t
   }
 }
 
+test "the footer offers the table's keys, in the last two rows of 80 by 24" {
+  expect screen_after(book.blank, "").lines()[22..] == [
+    "↑↓ step  ←→ other choice  Space play  r random  s spoiler  a add  Enter change",
+    "f fit  x remove  u undo  k keep  o notebook  b book  p cue card  ? help  q quit",
+  ]
+}
+
 test "the table's keys aren't offered under a dialog" {
   expect screen_after(book.blank, "").contains("u undo")
   expect not screen_after(book.blank, "a").contains("u undo")
 }
 
-test "the help fits on the screen" {
-  screen = screen_after(book.blank, "?")
-  expect screen.contains("Step through the trick") and screen.contains("back to the table")
+test "the help explains every key, and fits in 80 by 24" {
+  guide = [
+    "↑ ↓    Step through the trick",
+    "← →    Try another of the spectator's choices at this step",
+    "Space  Play the example, or pause it",
+    "r      Play a spectator who chooses at random",
+    "s      Play a spectator who spoils the trick",
+    "a      Add a move below this line",
+    "Enter  Change this move, the packet's size or the finale",
+    "f      Fit the finale's number to how the example ends",
+    "x      Remove this move",
+    "[ ]    Make this move earlier, or later",
+    "u      Undo the last change",
+    "n      Name the trick",
+    "k      Keep the trick in the notebook",
+    "o      Open a trick from the notebook, or remove one",
+    "b      Open a trick from the book, or start a new one",
+    "p      See the cue card, and print it",
+    "q      Quit",
+  ]
+
+  rows = screen_after(book.blank, "?").lines()
+  for index, line in guide { expect rows[1 + index].contains(line) }
+  expect rows[22].contains("Esc back to the table")
 }
 
 test "Enter or a second ? closes the help, and does no more" {
