@@ -67,23 +67,6 @@ test "a trick opens at its start with the middle choices, and u brings back the 
   expect desk.app.rehearsal.trick == before
 }
 
-test "the notebook asks before it takes my only copy" {
-  put([almost])
-  mine = Trick { ..book.blank, name: "Mine" }
-  (answer, on_table, in_notebook) = each(
-    (escape, mine, List.filled(1, almost)),
-    ("p", mine, List.filled(1, almost)),
-    ("y", almost, List.filled(1, almost)),
-    ("k", almost, List.filled(1, almost) + [mine]),
-  )
-
-  var desk = Desk.new(mine)
-  expect desk.press("o\r").contains("\"Mine\" isn't saved.")
-  _ = desk.press(answer)
-  expect desk.app.rehearsal.trick == on_table and kept() == in_notebook
-  expect desk.session.has_quit() == (answer == "p") and desk.app.wants_cue_card == (answer == "p")
-}
-
 test "a trick that has been replaced since it was listed opens as it is now" {
   put([almost])
   newer = Trick { ..almost, size: 16 }

@@ -4,6 +4,7 @@ import extra/term_ui as ui
 import extra/tui
 import ./app { App }
 import ./book
+import ./cue_card
 import ./notebook { Notebook }
 import ./trick { Trick }
 import ./trick_file
@@ -57,4 +58,24 @@ pub fn Desk.frame(edit self) -> tui.Frame {
 pub fn Desk.press(edit self, typed: Str) -> Text {
   @session.send_keys(typed, uses_alt: false)
   @frame().text()
+}
+
+// Gives a play the time for that many steps, and returns the text on the screen.
+pub fn Desk.wait(edit self, steps: Int) -> Text {
+  for _ in 0..steps {
+    @session.advance(2s)
+    _ = @press("")
+  }
+
+  @press("")
+}
+
+// The cue card's words, with its wrapped lines joined up.
+pub fn Desk.card(self) -> Text {
+  cue_card.lines(@app.rehearsal).join(" ").words().list().join(" ")
+}
+
+pub fn screen_after(trick: Trick, typed: Str) -> Text {
+  var desk = Desk.new(trick)
+  desk.press(typed)
 }

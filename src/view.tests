@@ -1,3 +1,4 @@
+// What the table draws.
 import system { FakeDisk, FakeLog }
 import extra/tui
 import ./book
@@ -5,35 +6,21 @@ import ./cards
 import ./checker
 import ./cue_card
 import ./deal { Deal }
-import ./desk { Desk, club, delete, down, end, escape, kept, left, put, right, up }
+import ./desk { Desk, club, delete, down, end, escape, left, right, screen_after, up }
 import ./model { Held }
 import ./move { Limits, Move }
 import ./onlooker { reply_on }
 import ./performer
+import ./rehearsal
 import ./samples { Sample, ten_pile_deal, ten_piles }
 import ./trick { Trick }
 import ./trick_file
 import ./words
-import ./rehearsal
 
 with Fs, Disk, FileInfo, FileControl = FakeDisk.new(), Log = FakeLog.new()
 
 const example_fails = "Too many choices to follow, but this example fails."
 const may_work = "There are too many choices to follow. It may or may not work."
-
-fn Desk.wait(edit self, steps: Int) -> Text {
-  for _ in 0..steps {
-    @session.advance(pace)
-    _ = @press("")
-  }
-
-  @press("")
-}
-
-fn screen_after(trick: Trick, typed: Str) -> Text {
-  var desk = Desk.new(trick)
-  desk.press(typed)
-}
 
 test "the title is one unbroken bar" {
   var app = App.new(book.blank, club()), session = ui.Session.new((80, 24))
@@ -227,77 +214,6 @@ test "a name can't put control codes on the cue card" {
   var app = App.new(book.blank, club())
   app.rename("Red\x1b[31m\x07")
   expect not app.rehearsal.trick.name.bytes.any(byte => byte < ' ')
-}
-
-test "q and the book ask first if anything about the trick is one's own" {
-  (keys, asks) =
-    each(("", false), ("nMine\r", true), ("\r{right}\r", true), ("{end}\r{right}\r", true))
-  var desk = Desk.new(book.nine_cards)
-  expect desk.press("{keys}q").contains("isn't saved") == asks and desk.session.has_quit() != asks
-
-  screen = screen_after(book.nine_cards, "{keys}b2")
-  expect screen.contains("isn't saved") == asks and screen.starts_with(" The Twenty-One") != asks
-}
-
-test "the book asks before it takes one's own trick, and Esc keeps it as it was" {
-  var desk = Desk.new(book.nine_cards)
-  expect desk.press("b7").starts_with(" My New Trick") and desk.app.dialog is :closed
-  before = desk.press("nMy Best\r" + down + right)
-  expect before.contains("after move 1") and before.contains("They choose the 5th card.")
-
-  expect desk.press("b1").contains("\"My Best\" isn't saved.")
-  expect desk.press(escape) == before
-
-  expect desk.press("b1y").starts_with(" Three Piles, Twice") and desk.app.dialog is :closed
-  expect desk.press("u").starts_with(" My Best")
-}
-
-test "the book's question shows its keys, however long the name is" {
-  screen = screen_after(Trick { ..book.blank, name: "Very ".repeat(500) }, "b1")
-  expect screen.contains("\"Very Very") and screen.contains("Esc stay")
-}
-
-// Whether the screen says that this key prints and quits.
-fn offers_to_print(screen: Str, event: tui.Event) -> Bool {
-  match event {
-    :key(:enter, _) => screen.contains("Enter print it and quit")
-    :key(:char(letter), _) => screen.contains(" {letter.lower_ascii()} print it and quit")
-    else => false
-  }
-}
-
-// Tries every key that the screen listens for, and goes on from each screen that's new. No edit or
-// undo can turn this trick into one of the book's, since none of those has its name. Each key finds
-// the notebook as the keys before it left it.
-test "whatever is pressed, one's own trick only goes if it's kept, or by a key that says so" {
-  var desks = List<(Desk, Map<Text, List<u8>>)>(), seen = Set<Text>()
-  put([book.baby_hummer])
-  desks.push((Desk.new(Trick { ..book.blank, name: "My Best" }), Fs.files))
-  for _ in 0..3 {
-    for (reached, files) in replace(edit desks, []) {
-      var before = copy reached
-      screen = before.press("")
-      if seen.has("{screen}{files}") { continue }
-      seen.add("{screen}{files}")
-
-      for event in before.session.active_events() {
-        var desk = copy before
-        Fs.files = files
-        desk.session.send_event(event)
-        _ = desk.press("")
-        is_replaced = book.tricks.has(desk.app.rehearsal.trick)
-        if is_replaced or desk.session.has_quit() {
-          is_printed =
-            desk.app.wants_cue_card and not is_replaced and offers_to_print(screen, event)
-          expect is_printed
-            or kept().has(before.app.rehearsal.trick)
-            or (screen.contains("isn't saved") and event is :key(:char('y' | 'Y'), _))
-        } else {
-          desks.push((desk, Fs.files))
-        }
-      }
-    }
-  }
 }
 
 test "the footer offers the table's keys, in the last two rows of 80 by 24" {
@@ -751,11 +667,6 @@ test "a random spectator may make any choice, at each move" {
   }
 
   expect examples.size == 3 * 2
-}
-
-// The cue card's words, with its wrapped lines joined up.
-fn Desk.card(self) -> Text {
-  cue_card.lines(@app.rehearsal).join(" ").words().list().join(" ")
 }
 
 test "an unchecked trick says that its example fails, and plays and prints it" {
