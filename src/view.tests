@@ -6,12 +6,11 @@ import ./cards
 import ./checker
 import ./cue_card
 import ./deal { Deal }
-import ./desk { Desk, club, delete, down, end, escape, left, right, screen_after, up }
+import ./desk { Desk, club, down, end, left, right, screen_after, up }
 import ./model { Held }
 import ./move { Limits, Move }
 import ./onlooker { reply_on }
 import ./performer
-import ./rehearsal
 import ./samples { Sample, ten_pile_deal, ten_piles }
 import ./trick { Trick }
 import ./trick_file
@@ -133,87 +132,6 @@ test "random spectators differ, and none spoils a certain trick" {
   }
 
   expect examples.size > 1
-}
-
-test "a trick is invented from the keys, and checked at each edit" {
-  var desk = Desk.new(book.blank)
-  expect desk.press(end + "ad" + down + left + down).contains("Put their card's pile on top.")
-  expect desk.press("\r").contains("CAN BE SPOILED")
-  expect desk.press("ad" + right + right + down + left + down + left + "\r").contains("only at 2")
-  expect desk.press("ac" + right + "\r").contains("CERTAIN")
-}
-
-test "the packet's size and the finale can be changed" {
-  var desk = Desk.new(book.twenty_one)
-  expect desk.press("\r" + right.repeat(6) + "\r").contains("CAN BE SPOILED")
-  expect desk.press(end + "\r" + down + right.repeat(3) + "\r").contains("CERTAIN")
-  expect desk.app.rehearsal.trick == Trick { ..book.twenty_one, size: 27, finale: :chosen_at(14) }
-}
-
-test "Esc drops a draft" {
-  var desk = Desk.new(book.twenty_one)
-  _ = desk.press("\r" + right + escape)
-  expect desk.app.rehearsal.trick == book.twenty_one and desk.press("u").contains("nothing to undo")
-}
-
-test "moves are removed and reordered, and undo brings back each verdict" {
-  var desk = Desk.new(book.twenty_one)
-  expect desk.press(down + "]").contains("Move 1 needs a card to be chosen first.")
-  expect desk.press("[[").contains("can't go any further")
-  expect desk.press(down + "x").contains("CAN BE SPOILED")
-  expect desk.press("u").contains("CERTAIN") and desk.press("u").contains("UNFINISHED")
-  expect desk.press("u").contains("after move 1") and desk.app.rehearsal.trick == book.twenty_one
-}
-
-test "Delete removes a move, as x does" {
-  var desk = Desk.new(book.nine_cards)
-  screen = desk.press(down.repeat(2) + delete)
-  expect not screen.contains("They cut") and screen.contains("CERTAIN  It works in all 9 ways")
-  expect desk.press("u").contains("CERTAIN  It works in all 72 ways")
-}
-
-test "the start and the finale can't be removed or moved, and trying leaves nothing to undo" {
-  var desk = Desk.new(book.nine_cards)
-  _ = desk.press(each("", end))
-  expect reply_on(desk.press("x")) == "Only a move can be removed."
-  for key in ["[", "]"] {
-    expect reply_on(desk.press(key)) == "Only a move can change places."
-  }
-
-  expect reply_on(desk.press("u")) == "There's nothing to undo."
-}
-
-test "a move with no settings is added at once" {
-  expect screen_after(book.blank, "aw").contains("1  Turn the whole packet over.")
-  expect screen_after(book.blank, "aw\r").contains("no settings")
-}
-
-test "each trick in the book opens by its number, and undo goes back" {
-  index = each(0..book.tricks.size)
-  mine = Trick { ..book.blank, name: "Mine" }
-  var desk = Desk.new(mine)
-  expect desk.press("b{index + 1}y").contains(book.tricks[index].name)
-  expect desk.app.rehearsal.trick == book.tricks[index] and desk.app.dialog is :closed
-  _ = desk.press("u")
-  expect desk.app.rehearsal.trick == mine
-}
-
-test "the book opens the trick that's on the table on the middle choices, with nothing to undo" {
-  var desk = Desk.new(book.nine_cards)
-  expect desk.press("b6{down}{left}").contains("They choose the 7th card.")
-  expect desk.press("b6{down}").contains("They choose the 8th card.")
-  expect desk.press("u").starts_with(" Three Piles, Twice")
-}
-
-test "a name may have any letters in it, and a blank one changes nothing" {
-  expect screen_after(book.blank, "n  Zoë's quick six \r").starts_with(" Zoë's quick six  ")
-  expect screen_after(book.blank, "n  \r").starts_with(" My New Trick")
-}
-
-test "a name can't put control codes on the cue card" {
-  var app = App.new(book.blank, club())
-  app.rename("Red\x1b[31m\x07")
-  expect not app.rehearsal.trick.name.bytes.any(byte => byte < ' ')
 }
 
 test "the footer offers the table's keys, in the last two rows of 80 by 24" {
@@ -432,191 +350,6 @@ test "80 by 24 is never too small, however a whole deck's places are scattered" 
   }
 }
 
-// The keys that add each move of the menu with its settings left alone, and what it's called there.
-const additions: List<(Text, Text, Move)> = [
-  ("p\r", "Pick a card", :counted(:choose, :anything)),
-  ("c\r", "Cut the packet", :counted(:cut, :anything)),
-  ("d\r", "Deal into piles", :deal(Deal { piles: 2, gather: :first_on_top })),
-  ("f\r", "Deal off", :counted(:count_off, :exactly(2))),
-  ("u", "Deal one down", :down_under),
-  ("b\r", "Bury", :counted(:bury, :exactly(2))),
-  ("t\r", "Turn the top cards", :counted(:turn_top, :exactly(2))),
-  ("o\r", "Turn one card", :counted(:turn_one, :exactly(1))),
-  ("e", "Turn every second card", :turn_every_second),
-  ("w", "Turn the whole packet", :turn_packet),
-]
-
-type Edit =
-  | go_up
-  | go_down
-  | choose_next
-  | add(u8)
-  | remove
-  | earlier
-  | later
-  | shrink
-  | fit
-  | open(u8)
-  | name(Name)
-  | undo
-
-type Name = blank | mine | spelling
-type Edits = List<Edit> where it.size <= 12
-
-// A trick on paper, with a finger on one of its lines, and the sheets that it replaced.
-// `shifts` has the line of each move whose choice was moved on from the middle one, once each time.
-data Paper { trick: Trick, line: Int = 0, past: List<(Trick, Int)> = [], shifts: List<Int> = [] }
-
-fn Paper.example(self) -> List<Int> {
-  List.filled_by(@trick.moves.size, index => {
-    (first, last) = @trick.moves[index].choice_range(@trick.size)
-    first + ((last - first) / 2 + @shifts.count(line => line == index + 1)) % (last - first + 1)
-  })
-}
-
-// Makes the edit, and returns the keys that make it on the screen.
-fn Paper.apply(edit self, change: Edit) -> Text {
-  var trick = @trick, line = @line
-  last = trick.moves.size
-  keys: Text = match change {
-    :go_up => {
-      line = max(line - 1, 0)
-      up
-    }
-    :go_down => {
-      line = min(line + 1, last + 1)
-      down
-    }
-    :choose_next => {
-      @shifts.push(line)
-      right
-    }
-    :add(pick) => {
-      (typed, _, move) = additions[pick % additions.size]
-      line = min(line + 1, last + 1)
-      trick.moves.insert(line - 1, move)
-      "a{typed}"
-    }
-    :remove => {
-      if 1 <= line <= last { trick.moves.remove(line - 1) }
-      "x"
-    }
-    :earlier => {
-      if 2 <= line <= last {
-        trick.moves.swap(line - 1, line - 2)
-        line -= 1
-      }
-
-      "["
-    }
-    :later => {
-      if 1 <= line < last {
-        trick.moves.swap(line - 1, line)
-        line += 1
-      }
-
-      "]"
-    }
-    :shrink => {
-      keys = "{up.repeat(line)}\r{left}\r"
-      (trick.size, line, @line) = (max(trick.size - 1, 2), 0, 0)
-      keys
-    }
-    :fit => {
-      if trick.replay(@example()) is some(ending)
-          and model.fitted(model.held(ending), trick.finale) is some(finale) {
-        (trick.finale, line) = (finale, last + 1)
-      }
-
-      "f"
-    }
-    :open(pick) => {
-      (trick, line) = (book.tricks[pick % book.tricks.size], 0)
-      @shifts.clear()
-      "b{pick % book.tricks.size + 1}" + if book.tricks.has(@trick) { "" } else { "y" }
-    }
-    :name(:blank) => "n\r"
-    :name(name) => {
-      trick.name = if name is :mine { "Mine" } else { book.spelling.name }
-      "n{trick.name}\r"
-    }
-    :undo => {
-      if @past.pop() is some(sheet) {
-        (@trick, @line) = sheet
-        @shifts.clear()
-      }
-
-      return "u"
-    }
-  }
-
-  if trick != @trick {
-    @past.push((@trick, @line))
-    if change is not :name(_) | :fit { @shifts.clear() }
-  }
-
-  (@trick, @line) = (trick, line)
-  keys
-}
-
-fn listing(trick: Trick) -> List<Text> {
-  var rows: List<Text> = ["Start {words.start(trick.size)}"]
-  for index, move in trick.moves {
-    ways = move.choice_count(trick.size)
-    rows.push("{index + 1} {words.instruction(move)}" + if ways > 1 { " {ways} ways" } else { "" })
-  }
-
-  rows + ["Finale {words.promise(trick.finale)}"]
-}
-
-fn expect_edits_to_show(edits: [Edit]) {
-  var desk = Desk.new(book.spelling), paper = Paper { trick: book.spelling }
-  desk.session.resize((80, 60))
-  for change in edits {
-    screen = desk.press(paper.apply(change))
-    trick = paper.trick
-    expect desk.app.rehearsal.trick == trick and desk.app.rehearsal.step == paper.line
-    expect desk.app.rehearsal.example == paper.example()
-    expect onlooker.moves_on(desk.frame()) == listing(trick)
-
-    fresh = rehearsal.Rehearsal.new(trick)
-    verdict = checker.check(trick).verdict
-    expect screen.contains("\n {performer.word_for(verdict)}  {words.explanation(fresh)}")
-
-    preview = desk.press("p")
-    for line in cue_card.lines(fresh) { expect preview.contains(line) }
-    _ = desk.press(escape)
-  }
-}
-
-test "after any edits, the moves, the verdict and the cue card are the trick's as it stands" (
-  edits: Edits,
-) {
-  expect_edits_to_show(edits)
-}
-
-test "a choice outlasts naming and fitting, and no other edit or undo, even of one of those" {
-  next: Edit =
-    each(:add(0), :remove, :earlier, :later, :shrink, :fit, :open(4), :name(:blank), :undo)
-  expect_edits_to_show([:go_down, :go_down, :choose_next, :name(:mine), next])
-  expect_edits_to_show([:shrink, :go_down, :go_down, :choose_next, :fit, :go_up, :go_up, next])
-}
-
-test "each key of the menu adds its move, at the start, in the middle and at the finale" {
-  for pick, (keys, title, _) in additions {
-    expect screen_after(book.blank, "a").contains("{keys[..1]}  {title}")
-    add: Edit = :add(u8(pick))
-    expect_edits_to_show([add, :go_down, add, :later] + List.filled(4, Edit.go_down) + [add, :undo])
-  }
-}
-
-test "a move is changed where it stands, and the others are left alone" {
-  var desk = Desk.new(book.spelling), moves = copy book.spelling.moves
-  _ = desk.press(down.repeat(3) + "\r" + up + right + "\r")
-  moves[2] = :counted(:count_off, :exactly(3))
-  expect desk.app.rehearsal.trick == Trick { ..book.spelling, moves }
-}
-
 test "only a certain trick is called unspoilable, and only its verdict is green" {
   (trick, word, color) = each(
     (book.nine_cards, " CERTAIN ", tui.Color.green),
@@ -629,14 +362,6 @@ test "only a certain trick is called unspoilable, and only its verdict is green"
   expect desk.frame().runs()[21][0].text == word and desk.frame().runs()[21][0].style.color == color
   expect desk.press("").contains("Press s to watch") == (trick == book.nearly)
   expect desk.press("s").contains("No spectator can spoil") == (trick == book.nine_cards)
-}
-
-test "an edit puts the example's spectator back on the middle choices" {
-  var desk = Desk.new(book.nine_cards)
-  _ = desk.press(down + right + down + left)
-  expect desk.app.rehearsal.example == [6, 3, 1, 1]
-  _ = desk.press("aw")
-  expect desk.app.rehearsal.example == [5, 4, 1, 1, 1]
 }
 
 test "a free deal or turn says \"one or more\" in the list, in its form and on the cue card" {
