@@ -166,3 +166,7 @@ pub table word_for(verdict: Verdict) -> Text {
   :unchecked     => "UNCHECKED"
   :unplayable(_) => "UNFINISHED"
 }
+
+// What's said of an unchecked trick.
+pub const example_fails = "Too many choices to follow, but this example fails."
+pub const may_work = "There are too many choices to follow. It may or may not work."
