@@ -145,11 +145,11 @@ test "a card gives its trick and verdict, and its spoiler fails when played by h
   for trick in sample.tricks() { expect_card_to_be_true(trick) }
 }
 
-test "that holds past the limit, whatever the example is" (sample: Sample, offset: u32) {
+test "an unchecked trick's card is true, whatever the example is" (sample: Sample, offset: u32) {
   for trick in sample.tricks_past_the_limit() { expect_card_to_be_true(trick, offset) }
 }
 
-test "that holds for each small move, between a choice and a deal" {
+test "a card is true of each small move, between a choice and a deal" {
   for index in 0..model.small_moves.size {
     for trick in Sample { size: 7, is_chosen: true, picks: [u16(index)], number: 2 }.tricks() {
       expect_card_to_be_true(Trick { ..trick, moves: trick.moves + book.nine_cards.moves[1..3] })
@@ -157,7 +157,7 @@ test "that holds for each small move, between a choice and a deal" {
   }
 }
 
-test "that holds for the book, and for a card whose lines wrap" {
+test "a card is true of each trick in the book, and of one whose lines wrap" {
   for trick in book.tricks { expect_card_to_be_true(trick) }
 
   long: move.Move = :counted(:count_off, :between(move.Limits { least: 10, most: 20 }))

@@ -195,7 +195,7 @@ test "whichever call fails, a notebook that has a trick isn't read as empty" {
   expect (club().contents() != Contents {}) catch _ { true }
 }
 
-test "nor is it if the disk says for a moment that something is missing" {
+test "a notebook isn't read as empty if the disk says for a moment that something is missing" {
   _ = club().keep(ours)
   match each(0..3) {
     0 => Disk.open.answer_next(:failed(:missing))

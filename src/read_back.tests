@@ -102,22 +102,24 @@ test "an example and a spoiler go on the screen as they do by hand" (
   for trick in sample.tricks() { expect_screen_to_be_true(trick, other_choices - 1) }
 }
 
-test "that holds past the limit, where the screen says whether the example fails" (
+test "an unchecked trick's example goes as it does by hand, and the screen says if it fails" (
   sample: Sample,
   other_choices: samples.Number,
 ) {
   for trick in sample.tricks_past_the_limit() { expect_screen_to_be_true(trick, other_choices - 1) }
 }
 
-test "that holds for a trick that passes the limit partway" {
+test "a trick that passes the limit partway goes on the screen as it does by hand" {
   set_time_limit(120s)
-  sample = Sample { size: 50, is_chosen: true, picks: [19, 19, 127], number: 1 }
-  trick = sample.tricks()[0]
+  free_turn: Move = :counted(:turn_top, :anything)
+  free_stacking: Move = :deal(Deal { piles: 3, gather: :any_order })
+  moves: List<Move> = [:counted(:choose, :anything), free_turn, free_turn, free_stacking]
+  trick = Trick { name: "Sample", size: 50, moves, finale: :chosen_at(1) }
   expect checker.check(trick).verdict is :unchecked
   expect_screen_to_be_true(trick, 0)
 }
 
-test "that holds for the book's tricks, and for their moves on a whole deck" {
+test "the book's tricks go on the screen as they do by hand, with a whole deck too" {
   trick = each(book.tricks)
   expect_screen_to_be_true(Trick { ..trick, size: each(trick.size, 52) }, 1)
 }
