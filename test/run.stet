@@ -18,22 +18,17 @@ const down = "\x1b[B"
 const end = "\x1b[F"
 const escape = "\x1b"
 
-// Plays the program's output on `screen`, which is a terminal emulator, until that shows `text`.
-fn wait_for(terminal: net.Conn, edit screen: tui.Pane, text: Str) {
-  while not screen.frame(0).text().contains(text) {
-    output = tasks.limit_waits(60s, () => terminal.next()) catch _ { none }
-    _ = screen.push(output else panic("it didn't show {text}, but {screen.frame(0).text()}"))
-  }
-}
-
 fn read_to_end(stream: net.Conn) -> List<u8> {
   var rest = List<u8>()
   while tasks.limit_waits(60s, () => stream.next()) is some(output) { rest.extend(output) }
   rest
 }
 
-// The toy runs in `folder`, with its notebook at club/tricks below that.
-fn start(folder: Path, output: exec.Stdio) -> exec.Child {
+// A running toy. `screen` is a terminal emulator, which has been given its output so far.
+type Toy { child: exec.Child, terminal: net.ConnId, screen: tui.Pane }
+
+// Runs the toy in `folder`, with its notebook at club/tricks below that, and waits for its table.
+fn start(folder: Path, output: exec.Stdio) -> Toy {
   program = settings.program("PROGRAM") else panic("PROGRAM isn't set")
   options = exec.Start {
     input: :terminal,
@@ -46,56 +41,68 @@ fn start(folder: Path, output: exec.Stdio) -> exec.Child {
   }
 
   :started(child) = exec.start("{program} club/tricks", options) else panic("it didn't start")
-  child
+  terminal = Exec.stream(child, :input) else panic("it has no terminal")
+  var toy = Toy { child, terminal, screen: tui.Pane.new(80, 24, 0) }
+  toy.wait_for("CERTAIN")
+  toy
+}
+
+fn Toy.pipe(self) -> net.ConnId { Exec.stream(@child, :output) else panic("it has no pipe") }
+
+fn Toy.press(self, keys: Str) { @terminal.add(keys.bytes) }
+
+fn Toy.wait_for(edit self, text: Str) {
+  while not @screen.frame(0).text().contains(text) {
+    output = tasks.limit_waits(60s, () => @terminal.next()) catch _ { none }
+    _ = @screen.push(output else panic("it didn't show {text}, but {@screen.frame(0).text()}"))
+  }
+}
+
+// Presses a key that has to end the toy with that code. Returns the rest of its terminal's output.
+fn Toy.quit_by(self, key: Str, exit_code: Int = 0) -> Text {
+  @press(key)
+
+  // Read to the end, since it can't end while the terminal's buffer is full.
+  output = read_to_end(@terminal).utf8_lossy()
+  if exec.wait_for_end(@child) != :exited(exit_code) { panic("it didn't exit with {exit_code}") }
+  output
 }
 
 fn reach_the_limit(folder: Path) {
-  child = start(folder, :terminal)
-  terminal = Exec.stream(child, :input) else panic("it has no terminal")
-  var screen = tui.Pane.new(80, 24, 0)
-  wait_for(terminal, edit screen, "CERTAIN")
+  var toy = start(folder, :terminal)
 
   // A new trick with 52 cards, of which the spectator chooses any.
-  terminal.add("b7\r{right.repeat(44)}\r".bytes)
-  wait_for(terminal, edit screen, "52 ways")
+  toy.press("b7\r{right.repeat(44)}\r")
+  toy.wait_for("52 ways")
 
   // Seven piles in any order make 52 times 5,040 choices. The finale promises no cards face up.
-  terminal.add("{end}ad{right.repeat(5)}{down}{right}{right}\r".bytes)
-  terminal.add("{end}\r{left}{down}{left.repeat(26)}\r".bytes)
-  wait_for(terminal, edit screen, "It works in all 262,080 ways")
+  toy.press("{end}ad{right.repeat(5)}{down}{right}{right}\r")
+  toy.press("{end}\r{left}{down}{left.repeat(26)}\r")
+  toy.wait_for("It works in all 262,080 ways")
 
   // A promise of one card face up is fitted back to none.
-  terminal.add("\r{down}{right}\rf".bytes)
-  wait_for(terminal, edit screen, "Fitted. The trick now works every time.")
+  toy.press("\r{down}{right}\rf")
+  toy.wait_for("Fitted. The trick now works every time.")
 
   // A second such deal is too many.
-  terminal.add("ad{right.repeat(5)}{down}{right}{right}\r".bytes)
-  wait_for(terminal, edit screen, "UNCHECKED")
-  terminal.add("f".bytes)
-  wait_for(terminal, edit screen, "Fitted, but there are too many other choices to check.")
-  terminal.add("p".bytes)
-  wait_for(terminal, edit screen, "print it and quit")
-  terminal.add("\r".bytes)
-
-  // Read to the end, since it can't end while the terminal's buffer is full.
-  if not read_to_end(terminal).contains("Finale  Exactly 0 cards are face up.\r\n") {
+  toy.press("ad{right.repeat(5)}{down}{right}{right}\r")
+  toy.wait_for("UNCHECKED")
+  toy.press("f")
+  toy.wait_for("Fitted, but there are too many other choices to check.")
+  toy.press("p")
+  toy.wait_for("print it and quit")
+  if not toy.quit_by("\r").contains("Finale  Exactly 0 cards are face up.\r\n") {
     panic("it printed no cue card")
   }
-
-  if not exec.wait_for_end(child) is :exited(0) { panic("it didn't end cleanly") }
 }
 
 // The pipe gets the card, and none of the screen.
 fn print_to_a_pipe(folder: Path) {
-  child = start(folder, :pipe)
-  terminal = Exec.stream(child, :input) else panic("it has no terminal")
-  pipe = Exec.stream(child, :output) else panic("it has no pipe")
-  var screen = tui.Pane.new(80, 24, 0)
-  wait_for(terminal, edit screen, "CERTAIN")
-  terminal.add("p".bytes)
-  wait_for(terminal, edit screen, "print it and quit")
-  terminal.add("\r".bytes)
-  _ = read_to_end(terminal)
+  var toy = start(folder, :pipe)
+  pipe = toy.pipe()
+  toy.press("p")
+  toy.wait_for("print it and quit")
+  _ = toy.quit_by("\r")
 
   card = read_to_end(pipe).utf8_lossy()
   rule = "=".repeat(62)
@@ -103,46 +110,33 @@ fn print_to_a_pipe(folder: Path) {
       or not card.ends_with("choose.\n{rule}\n") {
     panic("the pipe got {card}")
   }
-
-  if not exec.wait_for_end(child) is :exited(0) { panic("it didn't end cleanly") }
 }
 
 // The card may be the trick's only record, so it's shown if it can't be printed.
 fn print_to_a_closed_pipe(folder: Path) {
-  child = start(folder, :pipe)
-  terminal = Exec.stream(child, :input) else panic("it has no terminal")
-  _ = Net.close(Exec.stream(child, :output) else panic("it has no pipe"))
-  var screen = tui.Pane.new(80, 24, 0)
-  wait_for(terminal, edit screen, "CERTAIN")
-  terminal.add("awq".bytes)
-  wait_for(terminal, edit screen, "print it and quit")
-  terminal.add("p".bytes)
+  var toy = start(folder, :pipe)
+  _ = Net.close(toy.pipe())
+  toy.press("awq")
+  toy.wait_for("print it and quit")
+  output = toy.quit_by("p", exit_code: 1)
 
   // This sequence leaves the terminal's alternate screen.
-  output = read_to_end(terminal).utf8_lossy()
   (_, some(after)) = output.cut_text("\x1b[?1049l") else panic("the screen wasn't closed")
   if not after.contains("can't print the cue card") { panic("it didn't say what went wrong") }
 
   if not after.contains("1  Turn the whole packet over.\r\n") { panic("the trick was lost") }
-
-  if not exec.wait_for_end(child) is :exited(1) { panic("it didn't fail") }
 }
 
 // Starts the toy, types each series of keys and waits for its text, and then quits with no
 // question.
 fn visit(folder: Path, steps: [(Text, Text)]) {
-  child = start(folder, :terminal)
-  terminal = Exec.stream(child, :input) else panic("it has no terminal")
-  var screen = tui.Pane.new(80, 24, 0)
-  wait_for(terminal, edit screen, "CERTAIN")
+  var toy = start(folder, :terminal)
   for (keys, text) in steps {
-    terminal.add(keys.bytes)
-    wait_for(terminal, edit screen, text)
+    toy.press(keys)
+    toy.wait_for(text)
   }
 
-  terminal.add("q".bytes)
-  _ = read_to_end(terminal)
-  if not exec.wait_for_end(child) is :exited(0) { panic("it didn't end cleanly") }
+  _ = toy.quit_by("q")
 }
 
 fn fill_the_notebook(folder: Path) {
