@@ -56,6 +56,16 @@ pub fn App.new(take trick: Trick, take notebook: Notebook) -> App {
   App { rehearsal: Rehearsal.new(trick), notebook }
 }
 
+// Leaves the dialog unanswered, and goes back to the table, the cue card or the notebook's list.
+pub fn App.dismiss_dialog(edit self) {
+  match @dialog {
+    :name_is_taken(_, sequel) | :needs_another_name(_, sequel) | :renaming(_, sequel) =>
+      @return_from_keeping(sequel)
+    :removing(_, row) => @browse(row)
+    else => @dialog = :closed
+  }
+}
+
 // Plays on from this step, or from the start if this is the finale.
 pub fn App.play(edit self) {
   if @rehearsal.step == @rehearsal.finale_step() { @rehearsal.go_to(0) }

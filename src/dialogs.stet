@@ -72,10 +72,12 @@ pub fn show(edit app: App) {
   }
 }
 
+// A box that Esc dismisses. The first handler to ask for a key gets it, so `content` mustn't ask
+// for Esc.
 fn closable(edit app: App, title: Str, width: Size = usual_width, content: fn(edit App)) {
   ui.dialog(title, title, :fixed(width), () => ui.column(padding: (1, 0), () => {
     content(edit app)
-    if ui.is_pressed(:escape) { app.dialog = :closed }
+    if ui.is_pressed(:escape) { app.dismiss_dialog() }
   }))
 }
 

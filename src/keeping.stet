@@ -39,7 +39,7 @@ pub fn App.keep(edit self, sequel: Sequel, agreed: Page? = none) {
   }
 }
 
-pub fn App.return_from_keeping(edit self, sequel: Sequel) {
+fn App.return_from_keeping(edit self, sequel: Sequel) {
   if sequel is :cue_card { @preview_cue_card() } else { @dialog = :closed }
 }
 

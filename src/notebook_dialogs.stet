@@ -35,7 +35,6 @@ fn confirm_overwriting(edit state: App, page: Page, sequel: Sequel) {
     hints([("y", "replace it"), ("n", "give mine another name"), ("Esc", "keep nothing")])
     if is_typed('y') { app.keep(sequel, page) }
     if is_typed('n') { app.dialog = :renaming("", sequel) }
-    if ui.is_pressed(:escape) { app.return_from_keeping(sequel) }
   })
 }
 
@@ -50,7 +49,6 @@ fn ask_for_another_name(edit state: App, clash: Clash, sequel: Sequel) {
     ui.separator()
     hints([("n", "give mine another name"), ("Esc", "keep nothing")])
     if is_typed('n') { app.dialog = :renaming("", sequel) }
-    if ui.is_pressed(:escape) { app.return_from_keeping(sequel) }
   })
 }
 
@@ -64,7 +62,6 @@ fn rename_and_keep(edit state: App, sequel: Sequel) {
 
     ui.separator()
     hints([("Enter", "keep it"), ("Esc", "keep nothing")])
-    if ui.is_pressed(:escape) { app.return_from_keeping(sequel) }
   })
 }
 
@@ -122,6 +119,5 @@ fn confirm_removing(edit state: App, page: Page, row: Size) {
     ui.separator()
     hints([("y", "remove it"), ("Esc", "leave it")])
     if is_typed('y') { app.remove_page(page, row) }
-    if ui.is_pressed(:escape) { app.browse(row) }
   })
 }
