@@ -59,13 +59,12 @@ pub fn show(edit app: App) {
     :move_menu => choose_move(edit app)
     :form(draft) => form(edit app, draft)
     :book => choose_trick(edit app)
-    :naming(_) => name_trick(edit app)
+    :naming(_, sequel) => name_trick(edit app, sequel)
     :help => help(edit app)
     :cue_card(is_only_copy) => preview(edit app, is_only_copy)
     :leaving(departure) => confirm_leaving(edit app, departure)
     :name_is_taken(page, sequel) => confirm_overwriting(edit app, page, sequel)
     :needs_another_name(clash, sequel) => ask_for_another_name(edit app, clash, sequel)
-    :renaming(_, sequel) => rename_and_keep(edit app, sequel)
     :notebook(listing) => list_notebook(edit app, listing)
     :no_notebook(why) => explain_no_notebook(edit app, why)
     :removing(page, row) => confirm_removing(edit app, page, row)
@@ -130,15 +129,22 @@ fn choose_trick(edit state: App) {
   })
 }
 
-fn name_trick(edit state: App) {
+fn name_trick(edit state: App, after_keeping: Sequel?) {
+  (accept, dismiss) = if after_keeping is none {
+    ("done", "never mind")
+  } else {
+    ("keep it", "keep nothing")
+  }
+
   closable(edit state, "Name the trick", (edit app) => {
-    if edit app.dialog is :naming(typed)
+    if edit app.dialog is :naming(typed, _)
         and ui.text_input("name", edit typed, app.rehearsal.trick.name) {
       app.rename(typed)
+      if after_keeping is some(sequel) { app.keep(sequel) }
     }
 
     ui.separator()
-    hints([("Enter", "done"), ("Esc", "never mind")])
+    hints([("Enter", accept), ("Esc", dismiss)])
   })
 }
 

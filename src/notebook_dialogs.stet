@@ -34,7 +34,7 @@ fn confirm_overwriting(edit state: App, page: Page, sequel: Sequel) {
     ui.separator()
     hints([("y", "replace it"), ("n", "give mine another name"), ("Esc", "keep nothing")])
     if is_typed('y') { app.keep(sequel, page) }
-    if is_typed('n') { app.dialog = :renaming("", sequel) }
+    if is_typed('n') { app.dialog = :naming("", sequel) }
   })
 }
 
@@ -48,20 +48,7 @@ fn ask_for_another_name(edit state: App, clash: Clash, sequel: Sequel) {
 
     ui.separator()
     hints([("n", "give mine another name"), ("Esc", "keep nothing")])
-    if is_typed('n') { app.dialog = :renaming("", sequel) }
-  })
-}
-
-fn rename_and_keep(edit state: App, sequel: Sequel) {
-  closable(edit state, "Name the trick", (edit app) => {
-    if edit app.dialog is :renaming(typed, _)
-        and ui.text_input("name", edit typed, app.rehearsal.trick.name) {
-      app.rename(typed)
-      app.keep(sequel)
-    }
-
-    ui.separator()
-    hints([("Enter", "keep it"), ("Esc", "keep nothing")])
+    if is_typed('n') { app.dialog = :naming("", sequel) }
   })
 }
 

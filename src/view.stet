@@ -82,6 +82,6 @@ fn editing_keys(edit app: App) {
   if is_typed('[') { app.shift_move(-1) }
   if is_typed(']') { app.shift_move(1) }
   if is_typed('u') { app.undo() }
-  if is_typed('n') { app.dialog = :naming("") }
+  if is_typed('n') { app.dialog = :naming("", none) }
   if is_typed('b') { app.dialog = :book }
 }
