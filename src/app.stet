@@ -21,8 +21,7 @@ pub type Dialog =
   | help
   | cue_card(is_only_copy: Bool)
   | leaving(Departure)
-  | name_is_taken(by: Page, Sequel)
-  | needs_another_name(Clash, Sequel)
+  | name_is_taken(Clash, Sequel)
   | notebook(Listing)
   | no_notebook(why: Text)
   | removing(Page, row: Size)
@@ -58,8 +57,7 @@ pub fn App.new(take trick: Trick, take notebook: Notebook) -> App {
 // Leaves the dialog unanswered, and goes back to the table, the cue card or the notebook's list.
 pub fn App.dismiss_dialog(edit self) {
   match @dialog {
-    :name_is_taken(_, sequel) | :needs_another_name(_, sequel) | :naming(_, some(sequel)) =>
-      @return_from_keeping(sequel)
+    :name_is_taken(_, sequel) | :naming(_, some(sequel)) => @return_from_keeping(sequel)
     :removing(_, row) => @browse(row)
     else => @dialog = :closed
   }

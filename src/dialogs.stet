@@ -63,8 +63,7 @@ pub fn show(edit app: App) {
     :help => help(edit app)
     :cue_card(is_only_copy) => preview(edit app, is_only_copy)
     :leaving(departure) => confirm_leaving(edit app, departure)
-    :name_is_taken(page, sequel) => confirm_overwriting(edit app, page, sequel)
-    :needs_another_name(clash, sequel) => ask_for_another_name(edit app, clash, sequel)
+    :name_is_taken(clash, sequel) => resolve_clash(edit app, clash, sequel)
     :notebook(listing) => list_notebook(edit app, listing)
     :no_notebook(why) => explain_no_notebook(edit app, why)
     :removing(page, row) => confirm_removing(edit app, page, row)

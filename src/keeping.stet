@@ -31,11 +31,12 @@ pub fn App.keep(edit self, sequel: Sequel, agreed: Page? = none) {
       @return_from_keeping(sequel)
       if sequel is :depart(departure) { @depart(departure) }
     }
-    :name_is_taken(page) => {
-      @dialog = :name_is_taken(page, sequel)
-      if agreed is not none { @notice = "Someone has just changed it." }
+    :name_is_taken(clash) => {
+      @dialog = :name_is_taken(clash, sequel)
+      if clash is :replaceable(_) and agreed is not none {
+        @notice = "Someone has just changed it."
+      }
     }
-    :needs_another_name(clash) => @dialog = :needs_another_name(clash, sequel)
   }
 }
 

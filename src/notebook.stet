@@ -23,10 +23,10 @@ pub data Page { file: Text, trick: Trick }
 // The pages are in alphabetical order. `damaged` names the files that aren't pages.
 pub data Contents { pages: List<Page> = [], damaged: List<Text> = [] }
 
-pub type Outcome = kept | name_is_taken(by: Page) | needs_another_name(Clash)
+pub type Outcome = kept | name_is_taken(Clash)
 
-// Why no trick of that name may be replaced, even by agreement.
-pub type Clash = namesakes(count: Size) | is_being_opened
+// What has a trick's name already. Only in the first case may a member agree to replace it.
+pub type Clash = replaceable(Page) | namesakes(count: Size) | is_being_opened
 
 // Why the notebook couldn't be used, in words that are short enough for the footer.
 pub data Trouble { why: Text }
@@ -181,17 +181,17 @@ fn keep_in(folder: io.Folder, trick: Trick, agreed: Page?, opening: Page?) -> Ou
   if is_safe_in(folder, pages, trick) { return :kept }
 
   namesakes = pages.filter(page => page.trick.name == trick.name)
-  if namesakes.size > 1 { return :needs_another_name(:namesakes(namesakes.size)) }
+  if namesakes.size > 1 { return :name_is_taken(:namesakes(namesakes.size)) }
 
   // This goes by the name, since the file may have been changed or renamed since it was picked.
   if namesakes.size == 1 and opening is some(picked) and picked.trick.name == trick.name {
-    return :needs_another_name(:is_being_opened)
+    return :name_is_taken(:is_being_opened)
   }
 
   if agreed is some(page) and namesakes.has(page) {
     folder.save(page.file, trick_file.encode(trick))
   } else if namesakes.first() is some(page) {
-    return :name_is_taken(page)
+    return :name_is_taken(:replaceable(page))
   } else {
     folder.save_new(free_name(folder, trick), trick_file.encode(trick))
   }

@@ -10,7 +10,7 @@ with Fs, Disk, FileInfo, FileControl = FakeDisk.new(), Log = FakeLog.new()
 fn names() -> List<Text> { kept().map(trick => trick.name) }
 
 fn taken_by(trick: Trick, agreed: Page? = none) -> Page {
-  :name_is_taken(page) = club().keep(trick, agreed) else panic("it didn't ask")
+  :name_is_taken(:replaceable(page)) = club().keep(trick, agreed) else panic("it didn't ask")
   page
 }
 
@@ -100,7 +100,7 @@ test "a file that's copied in is a page too, and neither of two namesakes is rep
   expect club().keep(theirs) == :kept and kept() == [ours, theirs]
 
   third = Trick { ..ours, size: 10 }
-  expect club().keep(third, page) == :needs_another_name(:namesakes(2))
+  expect club().keep(third, page) == :name_is_taken(:namesakes(2))
   expect kept() == [ours, theirs]
 }
 

@@ -25,29 +25,26 @@ fn confirm_leaving(edit state: App, departure: Departure) {
   })
 }
 
-fn confirm_overwriting(edit state: App, page: Page, sequel: Sequel) {
-  closable(edit state, "Replace the kept trick?", (edit app) => {
-    notice(app.notice)
-    ui.text(
-      "The notebook already has a different {quoted_name(page.trick)} ({counts(page.trick)})."
-    )
-    ui.separator()
-    hints([("y", "replace it"), ("n", "give mine another name"), ("Esc", "keep nothing")])
-    if is_typed('y') { app.keep(sequel, page) }
-    if is_typed('n') { app.dialog = :naming("", sequel) }
-  })
-}
+fn resolve_clash(edit state: App, clash: Clash, sequel: Sequel) {
+  (title, width) = match clash {
+    :replaceable(_) => ("Replace the kept trick?", usual_width)
+    :namesakes(_) | :is_being_opened => ("Give yours another name?", wide_width)
+  }
 
-fn ask_for_another_name(edit state: App, clash: Clash, sequel: Sequel) {
-  closable(edit state, "Give yours another name?", wide_width, (edit app) => {
+  closable(edit state, title, width, (edit app) => {
+    notice(app.notice)
     name = quoted_name(app.rehearsal.trick)
     ui.text(match clash {
+      :replaceable(page) => "The notebook already has a different {name} ({counts(page.trick)})."
       :namesakes(count) => "The notebook has {count} tricks called {name}."
       :is_being_opened => "You're opening a different {name}, so yours needs another name."
     })
 
     ui.separator()
-    hints([("n", "give mine another name"), ("Esc", "keep nothing")])
+    var answers: List<(Str, Str)> = [("n", "give mine another name"), ("Esc", "keep nothing")]
+    if clash is :replaceable(_) { answers.insert(0, ("y", "replace it")) }
+    hints(answers)
+    if clash is :replaceable(page) and is_typed('y') { app.keep(sequel, page) }
     if is_typed('n') { app.dialog = :naming("", sequel) }
   })
 }
