@@ -1,6 +1,8 @@
 // Looking through the notebook.
 part of app
 
+import ./words
+
 // The notebook as it was when its list came up. It's frozen because each key copies the App.
 pub data Listing { contents: Frozen<Contents>, row: Size }
 
@@ -19,7 +21,8 @@ pub fn App.browse(edit self, row: Size = 0) {
 fn App.find_again(edit self, page: Page) -> Page? {
   current = @notebook.reread(page)
   if current is none {
-    @notice = "{quoted_name(page.trick)} is no longer in the notebook."
+    name = words.quoted_name(page.trick, reply_name_width)
+    @notice = "{name} is no longer in the notebook."
     @browse()
   }
 
@@ -46,7 +49,7 @@ pub fn App.remove_page(edit self, page: Page, row: Size) {
   }
 
   @notice = if is_removed {
-    "Removed {quoted_name(page.trick)}."
+    "Removed {words.quoted_name(page.trick, reply_name_width)}."
   } else {
     "Someone has just changed or removed it, so nothing was done."
   }

@@ -2,7 +2,6 @@
 part notebook_dialogs
 
 import printf
-import unicode
 import extra/term_ui as ui
 import extra/tui { Style }
 import ./app { App, Departure, Draft, Listing, Sequel }

@@ -1,8 +1,8 @@
 // Keeping tricks in the notebook, and seeing that none goes unkept without a word.
 part of app
 
-// As much of the name as leaves `Kept "NAME".` on one row of the footer.
-fn quoted_name(trick: Trick) -> Text { "\"{unicode.truncate(trick.name, 72)}\"" }
+// As much of a name as leaves `Kept "NAME".` on one row of the footer.
+const reply_name_width = 72
 
 // `agreed` is the page that the member has said may be replaced.
 pub fn App.keep(edit self, sequel: Sequel, agreed: Page? = none) {
@@ -27,7 +27,7 @@ pub fn App.keep(edit self, sequel: Sequel, agreed: Page? = none) {
 
   match outcome {
     :kept => {
-      @notice = "Kept {quoted_name(@rehearsal.trick)}."
+      @notice = "Kept {words.quoted_name(@rehearsal.trick, reply_name_width)}."
       @return_from_keeping(sequel)
       if sequel is :depart(departure) { @depart(departure) }
     }

@@ -1,8 +1,8 @@
 // The boxes that are about the notebook.
 part of dialogs
 
-// As much of the name as leaves room for a question's keys, even if its words wrap badly.
-fn quoted_name(trick: Trick) -> Text { "\"{unicode.truncate(trick.name, 400)}\"" }
+// As much of a name as leaves room for a question's keys, even if its words wrap badly.
+const question_name_width = 400
 
 fn counts(trick: Trick) -> Text {
   "{words.card_count(trick.size)}, {trick.moves.size.with_noun("move", "moves")}"
@@ -16,7 +16,8 @@ fn confirm_leaving(edit state: App, departure: Departure) {
   }
 
   closable(edit state, title, (edit app) => {
-    ui.text("{quoted_name(app.rehearsal.trick)} isn't saved. The notebook can keep it for you.")
+    name = words.quoted_name(app.rehearsal.trick, question_name_width)
+    ui.text("{name} isn't saved. The notebook can keep it for you.")
     ui.separator()
     hints([("k", "keep it first"), ("p", "print it and quit"), ("y", go_ahead), ("Esc", "stay")])
     if is_typed('k') { app.keep(:depart(departure)) }
@@ -33,7 +34,7 @@ fn resolve_clash(edit state: App, clash: Clash, sequel: Sequel) {
 
   closable(edit state, title, width, (edit app) => {
     notice(app.notice)
-    name = quoted_name(app.rehearsal.trick)
+    name = words.quoted_name(app.rehearsal.trick, question_name_width)
     ui.text(match clash {
       :replaceable(page) => "The notebook already has a different {name} ({counts(page.trick)})."
       :namesakes(count) => "The notebook has {count} tricks called {name}."
@@ -99,7 +100,8 @@ fn explain_no_notebook(edit state: App, why: Str) {
 
 fn confirm_removing(edit state: App, page: Page, row: Size) {
   closable(edit state, "Remove the kept trick?", (edit app) => {
-    ui.text("Remove {quoted_name(page.trick)} ({counts(page.trick)}) from the notebook for good?")
+    name = words.quoted_name(page.trick, question_name_width)
+    ui.text("Remove {name} ({counts(page.trick)}) from the notebook for good?")
     ui.separator()
     hints([("y", "remove it"), ("Esc", "leave it")])
     if is_typed('y') { app.remove_page(page, row) }

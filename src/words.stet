@@ -1,4 +1,5 @@
 // Says what a trick does and how it turned out, for the screen and the cue card.
+import unicode
 import ./checker { Verdict }
 import ./deal { Deal }
 import ./move { Action, Amount, Move }
@@ -19,6 +20,11 @@ pub fn ordinal(number: Int) -> Text {
 }
 
 pub fn card_count(count: Int) -> Text { count.with_noun("card", "cards") }
+
+// A name that takes more than `width` columns is cut short.
+pub fn quoted_name(trick: Trick, width: Size) -> Text {
+  "\"{unicode.truncate(trick.name, width)}\""
+}
 
 pub fn start(size: Int) -> Text { "Hold {size} cards face down." }
 
