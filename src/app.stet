@@ -35,11 +35,14 @@ pub type Sequel = stay | cue_card | depart(Departure)
 // A line that's being set up. The trick doesn't change until it's accepted.
 pub data Draft { line: Line, is_new: Bool, row: Size = 0 }
 
+// What undo brings back. The trick is frozen because each key copies the App.
+pub data Snapshot { trick: Frozen<Trick>, step: Size }
+
 pub data App {
   rehearsal: Rehearsal,
   notebook: Notebook,
-  // The trick and its selected step before each edit, for undo.
-  past: List<(Frozen<Trick>, Size)> = [],
+  // How things stood before each edit, for undo.
+  past: List<Snapshot> = [],
   dialog: Dialog = :closed,
   // Whether the example is stepping forward by itself.
   is_playing: Bool = false,
@@ -103,30 +106,33 @@ pub fn App.try_another_choice(edit self, offset: Int) {
   }
 }
 
-fn App.save_for_undo(edit self) { @past.push((Frozen.of(@rehearsal.trick), @rehearsal.step)) }
-
-// Every edit but naming and fitting comes through here, so that it's checked, starts a new example
-// and can be undone.
-fn App.change_to(edit self, take trick: Trick, step: Size) {
-  @dialog = :closed
-  if trick != @rehearsal.trick {
-    @save_for_undo()
-    @rehearsal = Rehearsal.new(trick)
-  }
-
-  @rehearsal.go_to(step)
+fn App.snapshot(self) -> Snapshot {
+  Snapshot { trick: Frozen.of(@rehearsal.trick), step: @rehearsal.step }
 }
 
-// The example starts afresh even if this trick is on the table already.
+// Ends an edit. If that left the trick as it was `before`, there's nothing to undo.
+fn App.save_for_undo(edit self, take before: Snapshot) {
+  if before.trick.value != @rehearsal.trick { @past.push(before) }
+}
+
+// Puts the trick on the table at its start, with a new example, even if it's there already.
 fn App.open(edit self, take trick: Trick) {
-  if trick == @rehearsal.trick { @rehearsal = Rehearsal.new(trick) }
-  @change_to(trick, 0)
+  before = @snapshot()
+  @dialog = :closed
+  @rehearsal = Rehearsal.new(trick)
+  @save_for_undo(before)
+}
+
+// Every edit but naming and fitting comes through here. One that changes nothing keeps the example.
+fn App.change_to(edit self, take trick: Trick, step: Size) {
+  if trick != @rehearsal.trick { @open(trick) }
+  @rehearsal.go_to(step)
 }
 
 pub fn App.undo(edit self) {
-  (trick, step) = @past.pop() else return @notice.add("There's nothing to undo.")
-  @rehearsal = Rehearsal.new(trick)
-  @rehearsal.go_to(step)
+  before = @past.pop() else return @notice.add("There's nothing to undo.")
+  @rehearsal = Rehearsal.new(before.trick)
+  @rehearsal.go_to(before.step)
 }
 
 pub fn App.begin_adding(edit self, move: Move) {
@@ -174,6 +180,7 @@ pub fn App.accept_draft(edit self) {
     :finale(finale) => trick.finale = finale
   }
 
+  @dialog = :closed
   @change_to(trick, step)
 }
 
@@ -214,8 +221,8 @@ pub fn App.fit_finale(edit self) {
       and every run: List<Int> { not spoils(@rehearsal.trick, run) }
   }
 
-  (trick, step) = (@rehearsal.trick, @rehearsal.step)
-  @notice = if trick.finale is :odd_one_out {
+  before = @snapshot()
+  @notice = if @rehearsal.trick.finale is :odd_one_out {
     "This finale has no number to fit."
   } else if not @rehearsal.fit_finale() {
     "There's no ending to fit yet."
@@ -230,7 +237,7 @@ pub fn App.fit_finale(edit self) {
     }
   }
 
-  if @rehearsal.trick != trick { @past.push((Frozen.of(trick), step)) }
+  @save_for_undo(before)
 }
 
 // A blank name leaves the old one.
@@ -242,6 +249,7 @@ pub fn App.rename(edit self, typed: Str) {
   @dialog = :closed
   name = printf.replace_control_chars(unicode.trim(typed))
   if name.is_empty() or name == @rehearsal.trick.name { return }
-  @save_for_undo()
+  before = @snapshot()
   @rehearsal.rename(name)
+  @save_for_undo(before)
 }
