@@ -57,6 +57,8 @@ pub fn App.new(take trick: Trick, take notebook: Notebook) -> App {
   App { rehearsal: Rehearsal.new(trick), notebook }
 }
 
+fn App.reply(edit self, take text: Text) { @notice = text }
+
 // Leaves the dialog unanswered, and goes back to the table, the cue card or the notebook's list.
 pub fn App.dismiss_dialog(edit self) {
   match @dialog {
@@ -79,11 +81,13 @@ pub fn App.advance(edit self) {
 
 pub fn App.play_spoiler(edit self) {
   if @rehearsal.load_spoiler() { return @play() }
-  @notice = if @rehearsal.report.verdict is :certain {
-    "No spectator can spoil this trick."
-  } else {
-    "There's no spoiler to show, since the trick hasn't been checked."
-  }
+  @reply(
+    if @rehearsal.report.verdict is :certain {
+      "No spectator can spoil this trick."
+    } else {
+      "There's no spoiler to show, since the trick hasn't been checked."
+    }
+  )
 }
 
 pub fn App.play_random_spectator(edit self) {
@@ -102,7 +106,7 @@ pub fn App.try_another_choice(edit self, offset: Int) {
       and @rehearsal.trick.moves[index].choice_count(@rehearsal.trick.size) > 1 {
     @rehearsal.shift_choice(index, offset)
   } else {
-    @notice = "The spectator has no choice at this step."
+    @reply("The spectator has no choice at this step.")
   }
 }
 
@@ -130,7 +134,7 @@ fn App.change_to(edit self, take trick: Trick, step: Size) {
 }
 
 pub fn App.undo(edit self) {
-  before = @past.pop() else return @notice.add("There's nothing to undo.")
+  before = @past.pop() else return @reply("There's nothing to undo.")
   @rehearsal = Rehearsal.new(before.trick)
   @rehearsal.go_to(before.step)
 }
@@ -149,7 +153,7 @@ pub fn App.begin_changing(edit self) {
     none => :finale(trick.finale)
   }
 
-  if line.fields().is_empty() { return @notice.add("This move has no settings to change.") }
+  if line.fields().is_empty() { return @reply("This move has no settings to change.") }
   @dialog = :form(Draft { line, is_new: false })
 }
 
@@ -185,7 +189,7 @@ pub fn App.accept_draft(edit self) {
 }
 
 pub fn App.remove_move(edit self) {
-  index = @rehearsal.move_index() else return @notice.add("Only a move can be removed.")
+  index = @rehearsal.move_index() else return @reply("Only a move can be removed.")
   var trick = @rehearsal.trick
   trick.moves.remove(index)
   @change_to(trick, index + 1)
@@ -193,12 +197,10 @@ pub fn App.remove_move(edit self) {
 
 // Swaps the selected move with the one above or below it.
 pub fn App.shift_move(edit self, offset: Nudge) {
-  index = @rehearsal.move_index() else return @notice.add("Only a move can change places.")
+  index = @rehearsal.move_index() else return @reply("Only a move can change places.")
   var trick = @rehearsal.trick
   other = index + offset
-  if other < 0 or other >= trick.moves.size {
-    return @notice.add("That move can't go any further.")
-  }
+  if other < 0 or other >= trick.moves.size { return @reply("That move can't go any further.") }
 
   trick.moves.swap(index, other)
   @change_to(trick, other + 1)
@@ -222,20 +224,22 @@ pub fn App.fit_finale(edit self) {
   }
 
   before = @snapshot()
-  @notice = if @rehearsal.trick.finale is :odd_one_out {
-    "This finale has no number to fit."
-  } else if not @rehearsal.fit_finale() {
-    "There's no ending to fit yet."
-  } else {
-    match @rehearsal.report.verdict {
-      :certain => "Fitted. The trick now works every time."
-      :spoiled(_) => "Fitted, but other choices spoil it."
+  @reply(
+    if @rehearsal.trick.finale is :odd_one_out {
+      "This finale has no number to fit."
+    } else if not @rehearsal.fit_finale() {
+      "There's no ending to fit yet."
+    } else {
+      match @rehearsal.report.verdict {
+        :certain => "Fitted. The trick now works every time."
+        :spoiled(_) => "Fitted, but other choices spoil it."
 
-      // It has no spoiler now, but only because none was looked for.
-      :unchecked => "Fitted, but there are too many other choices to check."
-      :unplayable(_) => panic("a trick whose example works is finished")
+        // It has no spoiler now, but only because none was looked for.
+        :unchecked => "Fitted, but there are too many other choices to check."
+        :unplayable(_) => panic("a trick whose example works is finished")
+      }
     }
-  }
+  )
 
   @save_for_undo(before)
 }

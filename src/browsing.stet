@@ -22,7 +22,7 @@ fn App.find_again(edit self, page: Page) -> Page? {
   current = @notebook.reread(page)
   if current is none {
     name = words.quoted_name(page.trick, reply_name_width)
-    @notice = "{name} is no longer in the notebook."
+    @reply("{name} is no longer in the notebook.")
     @browse()
   }
 
@@ -44,15 +44,17 @@ pub fn App.ask_to_remove(edit self, page: Page, row: Size) {
 // The list comes back at `row`, which the page had.
 pub fn App.remove_page(edit self, page: Page, row: Size) {
   is_removed = @notebook.remove(page) catch trouble {
-    @notice = "Couldn't remove it: {trouble.why}."
+    @reply("Couldn't remove it: {trouble.why}.")
     return @browse(row)
   }
 
-  @notice = if is_removed {
-    "Removed {words.quoted_name(page.trick, reply_name_width)}."
-  } else {
-    "Someone has just changed or removed it, so nothing was done."
-  }
+  @reply(
+    if is_removed {
+      "Removed {words.quoted_name(page.trick, reply_name_width)}."
+    } else {
+      "Someone has just changed or removed it, so nothing was done."
+    }
+  )
 
   @browse(row)
 }

@@ -21,21 +21,19 @@ pub fn App.keep(edit self, sequel: Sequel, agreed: Page? = none) {
 
   opening: Page? = if sequel is :depart(:notebook(picked)) { picked } else { none }
   outcome = @notebook.keep(@rehearsal.trick, agreed, opening) catch trouble {
-    @notice = "Couldn't keep it: {trouble.why}."
+    @reply("Couldn't keep it: {trouble.why}.")
     return @return_from_keeping(sequel)
   }
 
   match outcome {
     :kept => {
-      @notice = "Kept {words.quoted_name(@rehearsal.trick, reply_name_width)}."
+      @reply("Kept {words.quoted_name(@rehearsal.trick, reply_name_width)}.")
       @return_from_keeping(sequel)
       if sequel is :depart(departure) { @depart(departure) }
     }
     :name_is_taken(clash) => {
       @dialog = :name_is_taken(clash, sequel)
-      if clash is :replaceable(_) and agreed is not none {
-        @notice = "Someone has just changed it."
-      }
+      if clash is :replaceable(_) and agreed is not none { @reply("Someone has just changed it.") }
     }
   }
 }
