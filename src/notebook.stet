@@ -1,6 +1,5 @@
 // The folder where tricks are kept, a file for each. Other toys may share it, so nothing about it
 // is remembered from one call to the next.
-import codec
 import io
 import json
 import system
@@ -11,8 +10,9 @@ import ./trick_file
 // How long to wait while another toy changes the notebook. The screen is frozen meanwhile.
 const patience = 5s
 
-// Enough that among a thousand files whose names begin alike, a clash has odds of 1 in 500 million.
-const random_bytes = 6
+// How much of a file is read to see whether it could be a trick's. It's enough to get past a
+// byte-order mark and a few spaces.
+const peek_bytes = 16
 
 // There's no folder if none was named, and the user has no data folder either.
 pub data Notebook { folder: Path? }
@@ -124,7 +124,8 @@ fn contents_of(folder: io.Folder) -> Contents {
 
 fn trick_in(folder: io.Folder, file: Str) -> Trick? {
   // A member may name a folder that has their videos in it too, and those needn't be read whole.
-  if folder.open(file).read_exact(0, 16) is some(start) and not trick_file.may_begin_with(start) {
+  if folder.open(file).read_exact(0, peek_bytes) is some(start)
+      and not trick_file.may_begin_with(start) {
     return none
   }
 
@@ -193,24 +194,10 @@ fn keep_in(folder: io.Folder, trick: Trick, agreed: Page?, opening: Page?) -> Ou
   } else if namesakes.first() is some(page) {
     return :name_is_taken(:replaceable(page))
   } else {
-    folder.save_new(free_name(folder, trick), trick_file.encode(trick))
+    folder.save_new(trick_file.new_name(trick, folder.list_names()), trick_file.encode(trick))
   }
 
   :kept
-}
-
-// The number lists tricks whose names come out alike in the order that they were kept. The end
-// tells the file from those of other notebooks. It's random, and not a hash of the trick, because a
-// file keeps its name when its trick is replaced.
-fn free_name(folder: io.Folder, trick: Trick) -> Text {
-  (files, stem) = (folder.list_names(), trick_file.stem_for(trick))
-  taken = Set.of(files.filter_map(file => {
-    (try file.strip_prefix("{stem}-")).trim_suffix(".txt").cut('-').0.to_int()
-  }))
-
-  var number = 1
-  while taken.has(number) { number += 1 }
-  "{stem}-{number}-{codec.hex(Random.bytes(random_bytes))}.txt"
 }
 
 // Removes the page, unless it's no longer just as it was. Returns whether it did.

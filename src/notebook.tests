@@ -35,12 +35,6 @@ test "a file is named after its trick" {
   expect io.list_names("club/tricks") == ["{start}-00012a7fc3ff.txt"]
 }
 
-test "no name gives a file that's hidden, long or somewhere else" (name: Text) {
-  file = free_name(io.Folder.open_or_create("club"), Trick { ..ours, name })
-  expect file.size <= 60 and not file.starts_with("-") and not file.starts_with(".")
-  expect file.bytes.all(byte => byte is 'a'..='z' | '0'..='9' | '-' | '.')
-}
-
 test "names that differ only in capitals are listed in the order that they were kept" {
   copy_in("ours-1.txt", ours)
   later: List<Text> = ["ours", "OURS", "oUrs", "ourS", "OUrs"]

@@ -62,3 +62,14 @@ test "a file that describes something that the toy doesn't allow is damaged" {
 
   expect saved.contains(good) and decode(saved.replace(good, bad)) is none
 }
+
+test "no name gives a file that's hidden, long or somewhere else" (name: Text) {
+  file = new_name(Trick { ..book.blank, name }, [])
+  expect file.size <= 60 and not file.starts_with("-") and not file.starts_with(".")
+  expect file.bytes.all(byte => byte is 'a'..='z' | '0'..='9' | '-' | '.')
+}
+
+test "a new file takes the first number that no file of its stem has" {
+  files: List<Text> = ["ours-1.txt", "ours-2-00012a7fc3ff.txt", "ours-too-3.txt", "ours-4.txt"]
+  expect new_name(Trick { ..book.blank, name: "Ours" }, files).starts_with("ours-3-")
+}
