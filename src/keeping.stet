@@ -19,8 +19,13 @@ pub fn App.keep(edit self, sequel: Sequel, agreed: Page? = none) {
     }
   }
 
-  opening: Page? = if sequel is :depart(:notebook(picked)) { picked } else { none }
-  outcome = @notebook.keep(@rehearsal.trick, agreed, opening) catch trouble {
+  name_being_opened: Text? = if sequel is :depart(:notebook(picked)) {
+    picked.trick.name
+  } else {
+    none
+  }
+
+  outcome = @notebook.keep(@rehearsal.trick, agreed, name_being_opened) catch trouble {
     @reply("Couldn't keep it: {trouble.why}.")
     return @return_from_keeping(sequel)
   }

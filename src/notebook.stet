@@ -133,18 +133,24 @@ fn trick_in(folder: io.Folder, file: Str) -> Trick? {
 }
 
 // Puts the trick in the notebook, unless another has its name. That one is replaced only if it's
-// the only one, isn't the page that the member is `opening`, and is still just the page that
-// they've `agreed` to replace.
-pub fn Notebook.keep(self, trick: Trick, agreed: Page? = none, opening: Page? = none) -> Outcome {
+// the only one, isn't being opened, and is still just the page that the member has `agreed` to
+// replace. The trick that's being opened is known by its name, since its file may have been changed
+// or renamed since it was picked.
+pub fn Notebook.keep(
+  self,
+  trick: Trick,
+  agreed: Page? = none,
+  name_being_opened: Text? = none,
+) -> Outcome {
   require trick_file.is_allowed(trick)
 
   path = @place().path
-  keep_in(io.Folder.open_or_create(path), trick, agreed, opening) catch error {
+  keep_in(io.Folder.open_or_create(path), trick, agreed, name_being_opened) catch error {
     fail trouble(error)
   }
 }
 
-fn keep_in(folder: io.Folder, trick: Trick, agreed: Page?, opening: Page?) -> Outcome {
+fn keep_in(folder: io.Folder, trick: Trick, agreed: Page?, name_being_opened: Text?) -> Outcome {
   // The only file that's written over is the one that was agreed, and only if it has just been read
   // and still had that trick.
   claim before io.Folder.save(_, file, _) {
@@ -183,9 +189,7 @@ fn keep_in(folder: io.Folder, trick: Trick, agreed: Page?, opening: Page?) -> Ou
 
   namesakes = pages.filter(page => page.trick.name == trick.name)
   if namesakes.size > 1 { return :name_is_taken(:namesakes(namesakes.size)) }
-
-  // This goes by the name, since the file may have been changed or renamed since it was picked.
-  if namesakes.size == 1 and opening is some(picked) and picked.trick.name == trick.name {
+  if namesakes.size == 1 and name_being_opened == trick.name {
     return :name_is_taken(:is_being_opened)
   }
 
