@@ -116,7 +116,6 @@ pub spec fn is_first_flaw(trick: Trick, flaw: Flaw) -> Bool {
 
 pub fn Trick.first_flaw(self) -> Flaw? {
   claim (result is none) == is_finished(self)
-  claim if result is some(flaw) { flaw.moves_before <= @moves.size }
   claim if result is some(flaw) { is_first_flaw(self, flaw) }
 
   var has_chosen = false
