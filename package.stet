@@ -4,7 +4,7 @@ stet 55 sha384:26ddffcae810c9e652173bd82c143449b901fbec22662ef3d37be99e9c436ea6b
 limits src/main.stet
   may run nothing
   // To tell a link that leads nowhere from a folder that hasn't been made, the toy looks at the
-  // names above the notebook's folder. Nothing narrower covers those. See Notebook.place.
+  // names above the notebook's folder. Nothing narrower covers those. See Notebook.walk_to_folder.
   may read anything
   may edit $1, $XDG_DATA_HOME/cardtricks, $LOCALAPPDATA/cardtricks, $HOME/.local/share/cardtricks
   only src/notebook, test/run may use files

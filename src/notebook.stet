@@ -43,11 +43,12 @@ fn trouble(error: io.Error) -> Trouble {
   }
 }
 
-data Place { path: Path, is_yet_to_be_made: Bool }
+// What was found by walking along the path to the notebook's folder.
+data Destination { path: Path, is_yet_to_be_made: Bool }
 
 // The system says "missing" both of a folder that was never made and of one behind a link that
 // leads nowhere. So this goes back along the path, to the first name that's there.
-fn Notebook.place(self) -> Place {
+fn Notebook.walk_to_folder(self) -> Destination {
   // It looks above the notebook's folder, so it mustn't open, list or change anything.
   claim never uses files except [io.stat, io.stat_no_follow]
 
@@ -57,7 +58,7 @@ fn Notebook.place(self) -> Place {
   while present > 0 and not is_there(system.any_path(names[..present].join("/"))) { present -= 1 }
 
   // No folder is made just to be left again by "..".
-  Place { path, is_yet_to_be_made: present < names.size and not names[present..].has("..") }
+  Destination { path, is_yet_to_be_made: present < names.size and not names[present..].has("..") }
 }
 
 // Fails for a link that leads nowhere.
@@ -75,20 +76,20 @@ fn is_there(path: Path) -> Bool {
 }
 
 pub fn Notebook.contents(self) -> Contents {
-  place = @place()
-  if place.is_yet_to_be_made { return Contents {} }
-  contents_of(io.Folder.open_to_read(place.path)) catch error { fail trouble(error) }
+  destination = @walk_to_folder()
+  if destination.is_yet_to_be_made { return Contents {} }
+  contents_of(io.Folder.open_to_read(destination.path)) catch error { fail trouble(error) }
 }
 
 // The page as it is now, or none if its file can no longer be opened as a trick of that name.
 pub fn Notebook.reread(self, page: Page) -> Page? {
-  trick = try (trick_in(io.Folder.open_to_read(@place().path), page.file) catch _ { none })
+  trick = try (trick_in(io.Folder.open_to_read(@walk_to_folder().path), page.file) catch _ { none })
   if trick.name == page.trick.name { Page { ..page, trick } } else { none }
 }
 
 // Whether this very trick is safely there. It's false if that can't be told.
 pub fn Notebook.holds(self, trick: Trick) -> Bool {
-  folder = io.Folder.open_to_read(@place().path) catch _ { return false }
+  folder = io.Folder.open_to_read(@walk_to_folder().path) catch _ { return false }
   is_safe_in(folder, contents_of(folder).pages, trick) catch _ { false }
 }
 
@@ -144,7 +145,7 @@ pub fn Notebook.keep(
 ) -> Outcome {
   require trick_file.is_allowed(trick)
 
-  path = @place().path
+  path = @walk_to_folder().path
   keep_in(io.Folder.open_or_create(path), trick, agreed, name_being_opened) catch error {
     fail trouble(error)
   }
@@ -206,7 +207,7 @@ fn keep_in(folder: io.Folder, trick: Trick, agreed: Page?, name_being_opened: Te
 
 // Removes the page, unless it's no longer just as it was. Returns whether it did.
 pub fn Notebook.remove(self, page: Page) -> Bool {
-  path = @place().path
+  path = @walk_to_folder().path
   remove_from(io.Folder.open_to_edit(path), page) catch error { fail trouble(error) }
 }
 
