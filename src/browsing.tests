@@ -120,7 +120,7 @@ test "the list says why the folder can't be read" {
 test "if a file is in the way of the notebook, the list says so and names the folder" {
   Fs.files["club"] = ['x']
   var desk = Desk.new(book.nine_cards)
-  desk.app.notebook = Notebook { folder: "club" }
+  desk.app.notebook = Notebook.new("club")
   rows = desk.press("o").lines()
   reason = rows.find_where(row => row.contains("a file is in the way")) else panic("it didn't say")
   expect rows[reason + 1].contains("Its folder is club ")
@@ -133,7 +133,7 @@ test "a link to a folder that has gone isn't an empty notebook, and nor is a fol
   file_details.make_symlink("club/tricks", "link")
   is_beneath = each(false, true)
   var desk = Desk.new(book.nine_cards)
-  desk.app.notebook = Notebook { folder: if is_beneath { "link/sub" } else { "link" } }
+  desk.app.notebook = Notebook.new(if is_beneath { "link/sub" } else { "link" })
   io.rename("club", "unplugged")
   expect desk.press("o").contains("Couldn't read the notebook: {leads_nowhere}")
   expect desk.press("{escape}b7awk").contains("Couldn't keep it: {leads_nowhere}")

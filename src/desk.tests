@@ -29,7 +29,7 @@ pub const theirs = Trick { ..ours, size: 9 }
 
 // Every desk has this notebook, on the test's own disk. It's two folders down, so that a test can
 // put something in the way of either.
-pub fn club() -> Notebook { Notebook { folder: "club/tricks" } }
+pub fn club() -> Notebook { Notebook.new("club/tricks") }
 
 pub fn kept() -> List<Trick> { club().contents().pages.map(page => page.trick) }
 

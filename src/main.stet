@@ -26,6 +26,34 @@ const time_to_stop = 5s
 // Every command is a single key, so the terminal keeps the mouse, and Esc never begins an Alt key.
 const options = ui.Options { uses_mouse: false, uses_alt: false }
 
+// Rule 12 in NOTES.md. package.stet has to allow any read, so these claims keep the whole toy to
+// the notebook's folder. Apart from looking along that folder's path, it reaches files only through
+// an open io.Folder, which no name or link can lead out of.
+claim never uses files except [
+  Notebook.walk_to_folder,
+  io.Folder.open_to_read,
+  io.Folder.open_to_edit,
+  io.Folder.open_or_create,
+  io.Folder.list_names,
+  io.Folder.open,
+  io.File.read_exact,
+  io.Folder.read,
+  io.Folder.lock,
+  io.Folder.sync,
+  io.Folder.save,
+  io.Folder.save_new,
+  io.Folder.remove,
+]
+
+// The only folder that it opens is the notebook's.
+claim before io.Folder.open_to_read(path) { is_notebooks_folder(path) }
+claim before io.Folder.open_to_edit(path) { is_notebooks_folder(path) }
+claim before io.Folder.open_or_create(path) { is_notebooks_folder(path) }
+
+spec fn is_notebooks_folder(path: Path) -> Bool {
+  any Notebook.walk_to_folder(_) returned found { found.path.bytes == path.bytes }
+}
+
 fn usual_folder() -> Path? {
   settings.path("XDG_DATA_HOME/cardtricks")
     else settings.path("LOCALAPPDATA/cardtricks")
@@ -56,7 +84,7 @@ fn main() -> u8 {
 
   given = cli.read<Options>("cardtricks") catch e { return cli.report(e) }
   folder = given.notebook?.path() else usual_folder()
-  var app = App.new(book.nine_cards, Notebook { folder })
+  var app = App.new(book.nine_cards, Notebook.new(folder))
   ending = run_on_screen(edit app) catch e {
     return io.report(1, "cardtricks: can't use the terminal: {e}")
   }

@@ -97,3 +97,15 @@ test "the toy works without a home folder, and says why it can't keep a trick" {
   expect main() == 0 and Fs.files.is_empty()
   expect Stdout.out.contains("Couldn't keep it: no folder was named")
 }
+
+// The claims in main.stet hold of any Notebook, so this checks that the toy uses no other.
+test "the toy opens nothing outside the notebook that it was given" {
+  Env.arguments = ["club/tricks"]
+  for path in ["diary.txt", "club/diary.txt", "club/tricks/torn"] { Fs.files[path] = ['{'] }
+
+  // These keep, replace, open and remove a trick, and then keep and print it.
+  _ = printed_after("k" + "awky" + "b2o\r" + "oxy\x1b" + "pk\r")
+  opened = Disk.open.calls.map(call => call.args.at) + Fs.read.calls.map(call => call.args.at)
+  paths = opened.filter_map(at => if at is :path(path) { path.display() } else { none })
+  expect Set.of(paths).keys() == ["club/tricks/."]
+}

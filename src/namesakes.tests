@@ -173,7 +173,7 @@ test "however k is reached and answered, just a sole namesake that isn't being o
 
 test "a namesake's file can be copied in from another notebook under its own name" {
   var mine = Desk.new(book.nine_cards), friends = Desk.new(book.nine_cards)
-  friends.app.notebook = Notebook { folder: "friend" }
+  friends.app.notebook = Notebook.new("friend")
   _ = mine.press("b7auk")
   _ = friends.press("b7awk")
   (file, shared_file) = (io.list_names("club/tricks")[0], io.list_names("friend")[0])

@@ -15,7 +15,10 @@ const patience = 5s
 const peek_bytes = 16
 
 // There's no folder if none was named, and the user has no data folder either.
-pub data Notebook { folder: Path? }
+pub type Notebook { pub readonly folder: Path? }
+
+// package.stet lets only main choose the folder.
+pub fn Notebook.new(take folder: Path?) -> Notebook { Notebook { folder } }
 
 // A kept trick, and the name of its file.
 pub data Page { file: Text, trick: Trick }
@@ -44,13 +47,16 @@ fn trouble(error: io.Error) -> Trouble {
 }
 
 // What was found by walking along the path to the notebook's folder.
-data Destination { path: Path, is_yet_to_be_made: Bool }
+pub data Destination { path: Path, is_yet_to_be_made: Bool }
 
 // The system says "missing" both of a folder that was never made and of one behind a link that
 // leads nowhere. So this goes back along the path, to the first name that's there.
 fn Notebook.walk_to_folder(self) -> Destination {
   // It looks above the notebook's folder, so it mustn't open, list or change anything.
   claim never uses files except [io.stat, io.stat_no_follow]
+  claim if succeeds {
+    @folder is some(folder) and result.path.bytes == folder.bytes
+  }
 
   path = @folder else fail Trouble { why: "no folder was named, and you have no home folder" }
   names = path.display().split('/').map(name => copy name)

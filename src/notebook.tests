@@ -163,7 +163,7 @@ test "behind any links, a notebook is only empty if its folder can be reached or
     ("/../club/tricks", true),
   )
 
-  linked = Notebook { folder: system.any_path(start + rest) }
+  linked = Notebook.new(system.any_path(start + rest))
   io.rename("club", "unplugged")
   before = everything()
   why = "a link to the notebook's folder leads nowhere"
@@ -179,7 +179,7 @@ test "behind any links, a notebook is only empty if its folder can be reached or
 
 test "a path that goes through a missing folder and back out isn't an empty notebook" {
   _ = club().keep(ours)
-  astray = Notebook { folder: system.any_path(each("gone/../club/tricks", "club/gone/../tricks")) }
+  astray = Notebook.new(system.any_path(each("gone/../club/tricks", "club/gone/../tricks")))
   expect astray.contents() fails Trouble { why: "no such file or folder" }
 }
 
@@ -274,7 +274,7 @@ test "pooling notebooks' files loses no trick, however alike they began" {
   io.make_folders("club/tricks")
   var pooled = List<Trick>()
   for size in 2..=52 {
-    (own, trick) = (Notebook { folder: "member-{size}" }, Trick { ..ours, name, size })
+    (own, trick) = (Notebook.new("member-{size}"), Trick { ..ours, name, size })
     if is_changed_later { _ = own.keep(Trick { ..ours, name }) }
     expect own.keep(trick, own.contents().pages.first()) == :kept
     pooled.push(trick)
