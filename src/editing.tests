@@ -16,6 +16,25 @@ test "a trick is invented from the keys, and checked at each edit" {
   expect desk.press("ac" + right + "\r").contains("CERTAIN")
 }
 
+test "the README's first puzzle goes as it's shown" {
+  var desk = Desk.new(book.nine_cards)
+  opened = desk.press("b6")
+  expect opened.starts_with(" Nearly Fifteen") and opened.contains("CAN BE SPOILED")
+
+  _ = desk.press("s")
+  is_patient = each(true, false)
+  ending = if is_patient { desk.wait(5) } else { desk.press(end) }
+  expect ending.contains("Spoiled! Their card is 9th from the top.")
+
+  deal = "Deal 3 piles. Put their card's pile in the middle."
+  (_, form) = desk.press("ad{right}{down}{left}").cut_text("New move")
+  expect (form else panic("no form is open")).lines()[1].contains(deal)
+
+  mended = desk.press("\r")
+  expect mended.contains("5  {deal}")
+  expect mended.contains("CERTAIN  It works in all 210 ways that they can choose.")
+}
+
 test "the packet's size and the finale can be changed" {
   var desk = Desk.new(book.twenty_one)
   expect desk.press("\r" + right.repeat(6) + "\r").contains("CAN BE SPOILED")
