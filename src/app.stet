@@ -11,6 +11,7 @@ import ./move { Move }
 import ./notebook { Clash, Contents, Notebook, Page }
 import ./rehearsal { Rehearsal, can_be_fitted, example_works }
 import ./trick { Trick, is_same_kind }
+import ./words
 
 pub type Dialog =
   | closed
@@ -224,23 +225,22 @@ pub fn App.fit_finale(edit self) {
   }
 
   before = @snapshot()
-  @reply(
-    if @rehearsal.trick.finale is :odd_one_out {
-      "This finale has no number to fit."
-    } else if not @rehearsal.fit_finale() {
-      "There's no ending to fit yet."
-    } else {
-      match @rehearsal.report.verdict {
-        :certain => "Fitted. The trick now works every time."
-        :spoiled(_) => "Fitted, but other choices spoil it."
+  text = if @rehearsal.trick.finale is :odd_one_out {
+    "This finale has no number to fit."
+  } else if not @rehearsal.fit_finale() {
+    "There's no ending to fit yet."
+  } else {
+    match @rehearsal.report.verdict {
+      :certain => "Fitted. The trick now works every time."
+      :spoiled(_) => "Fitted, but other choices spoil it."
 
-        // It has no spoiler now, but only because none was looked for.
-        :unchecked => "Fitted, but there are too many other choices to check."
-        :unplayable(_) => panic("a trick whose example works is finished")
-      }
+      // It has no spoiler now, but only because none was looked for.
+      :unchecked => "Fitted, but there are too many other choices to check."
+      :unplayable(_) => panic("a trick whose example works is finished")
     }
-  )
+  }
 
+  @reply(text)
   @save_for_undo(before)
 }
 

@@ -1,8 +1,6 @@
 // Looking through the notebook.
 part of app
 
-import ./words
-
 // The notebook as it was when its list came up. It's frozen because each key copies the App.
 pub data Listing { contents: Frozen<Contents>, row: Size }
 
